@@ -1,0 +1,21 @@
+# Notes
+
+## Open questions
+- SPEC.md calls master alloy gold-free, and also has the user supply every ingredient's fineness.
+  The command asks for the fineness of the fine gold and of each lot of scrap, and counts master
+  alloy as 0. If an alloy did hold gold, the melt would only come out purer.
+- SPEC.md gives a stock only for scrap. Fine gold and master alloy are taken never to run out.
+- A karat is exactly 1/24, so 14k is 583.33… parts per thousand, which is under the 585 hallmark.
+  Should a target of 14 mean 585? Today it doesn't, and a goldsmith who needs 585 asks for 14.04.
+
+## Rules that must always hold
+1. The metal that I weigh out is never below my karat, however slightly.
+2. Every amount is one that my scale can read.
+3. I'm never told to melt more of a lot of scrap than I have.
+4. I get at least the weight that I asked for, and less than one scale step more.
+5. I'm refused only when no weighable mix of my materials would do, and I'm told why.
+6. My gold isn't wasted: no recipe would need less fine gold, and the gold beyond my karat weighs
+   less than one scale step.
+
+## Other rules
+- A lot of scrap can be cut to any weight. What's left of it below a whole step is never used.
