@@ -1,0 +1,93 @@
+// Works out a recipe. Every amount is a whole number of scale steps from the start, so nothing is
+// rounded after the purity has been judged.
+//
+// Picture all the metal in a row, a step at a time: a melt's worth of master alloy, then the scrap
+// from poorest to richest, then a melt's worth of fine gold. Any stretch of the row that's as long
+// as the melt is a mix. Sliding it along makes it richer, and the recipe is the first stretch that
+// reaches the target. So fine gold and master alloy go in only where the scrap can't do their job.
+import ./measures { Fineness, PositiveWeight, Weight }
+
+pub type Target = Fineness where it > 0
+pub data Lot { weight: Weight, fineness: Fineness }
+
+// What the goldsmith wants, and what there is to make it from.
+pub data Job {
+  weight: PositiveWeight,
+  target: Target,
+  step: PositiveWeight,
+  fine_gold: Fineness,
+  scrap: List<Lot>,
+}
+
+pub type Steps = Int where it >= 0
+pub data Portion { lot: Lot, steps: Steps }
+
+// `scrap` has a portion for every lot, used or not, with the poorest first.
+pub data Mix { master_alloy: Steps, scrap: List<Portion>, fine_gold: Steps }
+
+// Even the richest mix of the job's weight is below its target.
+pub data Unreachable { richest: Mix }
+
+// The steps in the melt. A weight that falls between two steps is rounded up.
+pub fn Job.melt_steps(self) -> Steps { @weight.units.ceil_div(@step.units) }
+
+// The steps that can be weighed out of a lot. What's left below a step stays on the bench.
+fn Job.steps_in(self, lot: Lot) -> Steps { lot.weight.units / @step.units }
+
+// The gold in a mix, as its steps times their fineness.
+pub fn Job.gold_in(self, mix: Mix) -> i128 {
+  var gold = i128(mix.fine_gold) * @fine_gold
+  for portion in mix.scrap { gold += i128(portion.steps) * portion.lot.fineness }
+  gold
+}
+
+fn Job.is_met_by(self, mix: Mix) -> Bool { @gold_in(mix) >= i128(@melt_steps()) * @target }
+
+// How many steps of a metal that has `available` lie before `position`, counting from its start.
+fn steps_before(position: i128, available: Steps) -> Steps { Int(position.clamp(0, available)) }
+
+// The stretch of the row that ends `end` steps past the master alloy. `lots` is poorest first.
+fn Job.mix_at(self, lots: [Lot], end: i128) -> Mix {
+  size = @melt_steps()
+  var scrap = List<Portion>(), lot_start: i128 = 0
+  for lot in lots {
+    available = @steps_in(lot)
+    skipped = steps_before(end - size - lot_start, available)
+    scrap.push(Portion { lot, steps: steps_before(end - lot_start, available) - skipped })
+    lot_start += available
+  }
+
+  Mix {
+    master_alloy: size - steps_before(end, size),
+    scrap,
+    fine_gold: steps_before(end - lot_start, size),
+  }
+}
+
+// Where the richest stretch ends. That's the end of the row, unless some scrap is purer than the
+// fine gold, and then it stops before it would leave that scrap behind.
+fn Job.richest_end(self, lots: [Lot]) -> i128 {
+  var all_scrap: i128 = 0, purer_scrap: i128 = 0
+  for lot in lots {
+    all_scrap += @steps_in(lot)
+    if lot.fineness > @fine_gold { purer_scrap += @steps_in(lot) }
+  }
+
+  all_scrap + max(@melt_steps() - purer_scrap, 0)
+}
+
+pub fn plan(job: Job) -> Mix {
+  lots = job.scrap.sorted_by(lot => lot.fineness)
+
+  // The stretch that ends at 0 is all master alloy, which is below any target.
+  var too_poor: i128 = 0, rich_enough = job.richest_end(lots)
+  richest = job.mix_at(lots, rich_enough)
+  if not job.is_met_by(richest) { fail Unreachable { richest } }
+
+  while rich_enough - too_poor > 1 {
+    middle = too_poor + (rich_enough - too_poor) / 2
+    if job.is_met_by(job.mix_at(lots, middle)) { rich_enough = middle } else { too_poor = middle }
+  }
+
+  job.mix_at(lots, rich_enough)
+}

@@ -1,0 +1,148 @@
+fn lot(weight: Weight, fineness: Str) -> Lot {
+  Lot {
+    weight,
+    fineness: measures.read_fineness(fineness) else panic("a test's fineness is valid"),
+  }
+}
+
+// 10 units of metal, on a scale that reads hundredths, with fine gold of 999.9.
+fn job_for(karat: Int, scrap: List<Lot> = []) -> Job {
+  Job { weight: 10, target: karat * 1_000_000, step: 0.01, fine_gold: 23_997_600, scrap }
+}
+
+// The recipe's steps: master alloy, then each lot from the poorest, then fine gold.
+fn amounts(job: Job) -> List<Int> {
+  mix = plan(job)
+  var steps: List<Int> = [mix.master_alloy]
+  for portion in mix.scrap { steps.push(portion.steps) }
+  steps.push(mix.fine_gold)
+  steps
+}
+
+test "7.50 of fine gold is a hair short of 18k, so it takes 7.51" {
+  expect amounts(job_for(18)) == [249, 751]
+  expect amounts(Job { ..job_for(18), fine_gold: 24_000_000 }) == [250, 750]
+}
+
+test "poor scrap is raised with fine gold, and the richest lot goes first" {
+  expect amounts(job_for(18, [lot(50, "14k"), lot(50, "9k")])) == [0, 0, 599, 401]
+}
+
+test "rich scrap is lowered with master alloy, and the poorest lot goes first" {
+  expect amounts(job_for(14, [lot(50, "22k"), lot(50, "18k")])) == [222, 778, 0, 0]
+}
+
+test "rich and poor scrap are blended with nothing added" {
+  expect amounts(job_for(14, [lot(50, "22k"), lot(50, "9k")])) == [0, 615, 385, 0]
+}
+
+test "scrap that's already right is used by itself" {
+  expect amounts(job_for(14, [lot(50, "22k"), lot(50, "14k"), lot(50, "9k")])) == [0, 0, 1000, 0, 0]
+}
+
+test "a small lot is used up, apart from what's below a step" {
+  expect amounts(job_for(18, [lot(2.009, "14k"), lot(0.009, "22k")])) == [166, 200, 0, 634]
+}
+
+test "a weight between two steps is rounded up" {
+  expect amounts(Job { ..job_for(18), weight: 10.001 }) == [250, 751]
+  expect amounts(Job { ..job_for(18), weight: 0.001 }) == [0, 1]
+}
+
+test "scrap that's purer than the fine gold can reach a karat that the fine gold can't" {
+  expect amounts(job_for(24, [lot(10, "24k"), lot(5, "22k")])) == [0, 0, 1000, 0]
+  expect plan(job_for(24, [lot(9.99, "24k")])) fails Unreachable { .. }
+  expect plan(job_for(24)) fails Unreachable { .. }
+}
+
+test "the largest weights on the finest scale" {
+  most = lot(1_000_000_000_000, "12k")
+  job = Job {
+    weight: 1_000_000_000_000,
+    target: 18_000_000,
+    step: 0.000001,
+    fine_gold: 24_000_000,
+    scrap: List.filled(20, most),
+  }
+
+  expect amounts(job).last_items(2) == [500_000_000_000_000_000, 500_000_000_000_000_000]
+}
+
+// Jobs small enough to try every mix, in whole karats and whole units of weight.
+type SmallKarat = Int where 0 <= it <= 24
+type SmallTarget = Int where 1 <= it <= 24
+type SmallWeight = Int where 0 <= it <= 12
+type SmallStep = Int where 1 <= it <= 3
+data SmallLot { weight: SmallWeight, karat: SmallKarat }
+type SmallLots = List<SmallLot> where it.size <= 4
+
+// A choice of scrap: what it weighs, and its weight times its karat.
+data Choice { weight: Int, gold: Int }
+
+fn every_choice(lots: [SmallLot], step: Int) -> Set<Choice> {
+  var choices = Set.of([Choice { weight: 0, gold: 0 }])
+  for each_lot in lots {
+    for choice in choices.keys() {
+      for steps in 1..=each_lot.weight / step {
+        weight = steps * step
+        choices.add(Choice {
+          weight: choice.weight + weight,
+          gold: choice.gold + weight * each_lot.karat,
+        })
+      }
+    }
+  }
+
+  choices
+}
+
+// The least fine gold in any weighable mix that's heavy and pure enough, up to twice the weight.
+fn least_fine_gold(weight: Int, karat: Int, step: Int, fine_karat: Int, lots: [SmallLot]) -> Int? {
+  choices = every_choice(lots, step)
+  heaviest = 2 * weight + step
+  for fine_steps in 0..=heaviest / step {
+    fine = fine_steps * step
+    for choice in choices {
+      var total = choice.weight + fine
+      while total < weight { total += step }  // This adds master alloy.
+      if total <= heaviest and choice.gold + fine * fine_karat >= total * karat { return fine }
+    }
+  }
+
+  none
+}
+
+test "agrees with a search of every mix" (
+  weight_less_one: SmallWeight,
+  karat: SmallTarget,
+  step: SmallStep,
+  fine_karat: SmallKarat,
+  lots: SmallLots,
+) {
+  weight = weight_less_one + 1
+  job = Job {
+    weight: Weight(weight),
+    target: karat * 1_000_000,
+    step: Weight(step),
+    fine_gold: fine_karat * 1_000_000,
+    scrap: lots.map(small => lot(Weight(small.weight), "{small.karat}k")),
+  }
+
+  least = least_fine_gold(weight, karat, step, fine_karat, lots) else {
+    expect plan(job) fails Unreachable { .. }
+    return
+  }
+
+  mix = plan(job)
+  expect mix.fine_gold * step == least
+
+  var total = (mix.master_alloy + mix.fine_gold) * step, gold = mix.fine_gold * step * fine_karat
+  for portion in mix.scrap {
+    expect Weight(portion.steps * step) <= portion.lot.weight
+    total += portion.steps * step
+    gold += portion.steps * step * (portion.lot.fineness / 1_000_000)
+  }
+
+  expect weight <= total < weight + step
+  expect total * karat <= gold < total * karat + step * 24
+}
