@@ -42,3 +42,25 @@ pub fn read_fineness(text: Str) -> Fineness? {
   parts = try PerThousand.read(text)
   if parts > 100 { from_parts_per_million(parts.units) } else { none }
 }
+
+// The decimal places that it takes to write a number in full.
+pub fn places_in(number: Millionths) -> Int {
+  (_, fraction) = number.text().without_trailing_zeros().cut('.')
+  fraction?.size else 0
+}
+
+// Writes a weight in full, with at least as many places as the scale shows.
+pub fn weight_text(weight: Millionths, step: PositiveWeight) -> Text {
+  text = weight.text()
+  places = max(places_in(weight), places_in(step))
+  text[..text.size - (6 - places)].trim_suffix(".")
+}
+
+pub fn karat_text(fineness: Fineness) -> Text {
+  "{Millionths.units(fineness).text().without_trailing_zeros()}k"
+}
+
+// Rounds down, so that a metal never looks purer than it is.
+pub fn per_thousand_text(fineness: Fineness) -> Text {
+  PerThousand.units(fineness / 24).text().without_trailing_zeros()
+}

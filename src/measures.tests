@@ -36,3 +36,25 @@ test "a fineness that's impossible, or would have to be rounded, is refused" {
   expect read_fineness(each("25k", "1000.001", "9999", "101%", "-1%", "-0.5", "", "%")) is none
   expect read_fineness(each("583.3333", "58.33333%", "0.5833333")) is none
 }
+
+test "a weight is written as the scale shows it, and never cut short" {
+  expect weight_text(7.5, 0.01) == "7.50"
+  expect weight_text(0, 0.005) == "0.000"
+  expect weight_text(100, 10) == "100"
+  expect weight_text(2.009, 0.1) == "2.009"
+}
+
+test "what's written reads back the same" (
+  weight: Weight,
+  step: PositiveWeight,
+  fineness: Fineness,
+) {
+  expect read_weight(weight_text(weight, step)) == weight
+  expect read_fineness(karat_text(fineness)) == fineness
+}
+
+test "parts per thousand are rounded down" {
+  expect per_thousand_text(22_000_000) == "916.666"
+  expect per_thousand_text(23_997_600) == "999.9"
+  expect per_thousand_text(pure_gold) == "1000"
+}
