@@ -19,3 +19,7 @@
 
 ## Other rules
 - A lot of scrap can be cut to any weight. What's left of it below a whole step is never used.
+- A recipe lists every lot, used or not, from the richest. Lots of equal fineness are drawn on one
+  after the other, and the user doesn't choose which goes first.
+- A mix's karat is shown to thousandths, or to as many places as the target has.
+- An option other than `--scrap` that's given twice is refused.

@@ -1,0 +1,73 @@
+// The command line, and how it becomes a job. Every number's range is checked here.
+import cli
+import ./measures { Fineness, PositiveWeight }
+import ./recipes { Job, Lot, Target }
+
+// Works out how much scrap, fine gold and master alloy to melt for a weight and a karat.
+// Give every weight in the unit that your scale reads.
+// Write a fineness as 14k, 585 (parts per thousand), 58.5% or 0.585.
+pub data Options {
+  weight: Text,       // how much metal you want
+  karat: Text,        // the lowest purity that will do, such as 18
+  step: Text,         // the smallest step that your scale reads, such as 0.01
+  fine_gold: Text,    // the fineness of your fine gold, such as 999.9
+  scrap: List<Text>,  // a lot of scrap on hand, such as 4.2@14k
+}
+
+pub Options is cli.Cli {
+  weight as "-w --weight WEIGHT",
+  karat as "-k --karat KARAT",
+  step as "--step WEIGHT",
+  fine_gold as "-f --fine-gold FINENESS",
+  scrap as "-s --scrap WEIGHT@FINENESS"
+}
+
+pub table Expected | description: Str {
+  positive_weight  | "a weight above 0, with no unit (up to a trillion, and 6 decimal places)"
+  weight           | "a weight from 0, with no unit (up to a trillion, and 6 decimal places)"
+  karat            | "a karat above 0 and up to 24 (with up to 6 decimal places)"
+  fineness         | "a fineness such as 14k, 585, 58.5% or 0.585 (up to pure gold, in millionths)"
+  lot              | "a weight and a fineness, as in 4.2@14k"
+  unit             | "a k for karats or a % for percent"
+}
+
+pub data Invalid { option: Text, given: Text, expected: Expected }
+
+pub fn Invalid.message(self) -> Text {
+  "{@option}: expected {@expected.description}, but got \"{@given}\""
+}
+
+pub fn Options.job(self) -> Job {
+  Job {
+    weight: positive_weight("--weight", @weight),
+    target: target(@karat),
+    step: positive_weight("--step", @step),
+    fine_gold: fineness("--fine-gold", @fine_gold),
+    scrap: @scrap.map(text => lot(text)),
+  }
+}
+
+fn positive_weight(option: Str, given: Str) -> PositiveWeight {
+  if measures.read_weight(given) is some(weight) and weight > 0 { return weight }
+  fail Invalid { option, given, expected: :positive_weight }
+}
+
+fn target(given: Str) -> Target {
+  if measures.read_karat(given) is some(karat) and karat > 0 { return karat }
+  fail Invalid { option: "--karat", given, expected: :karat }
+}
+
+fn fineness(option: Str, given: Str) -> Fineness {
+  if measures.read_fineness(given) is some(value) { return value }
+  lacks_unit = measures.read_fineness("{given}%") is not none
+  fail Invalid { option, given, expected: if lacks_unit { :unit } else { :fineness } }
+}
+
+fn lot(given: Str) -> Lot {
+  (weight_text, some(fineness_text)) = given.cut('@')
+    else fail Invalid { option: "--scrap", given, expected: :lot }
+  option = "--scrap {given}"
+  weight = measures.read_weight(weight_text)
+    else fail Invalid { option, given: weight_text, expected: :weight }
+  Lot { weight, fineness: fineness(option, fineness_text) }
+}
