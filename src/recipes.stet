@@ -7,6 +7,8 @@
 // reaches the target. So fine gold and master alloy go in only where the scrap can't do their job.
 import ./measures { Fineness, PositiveWeight, Weight }
 
+part proofs/recipes
+
 pub type Target = Fineness where it > 0
 pub data Lot { weight: Weight, fineness: Fineness }
 
@@ -28,6 +30,33 @@ pub data Mix { master_alloy: Steps, scrap: List<Portion>, fine_gold: Steps }
 // Even the richest mix of the job's weight is below its target.
 pub data Unreachable { richest: Mix }
 
+// The terms that the claims use. They share no arithmetic with the code.
+pub spec fn total_steps(mix: Mix) -> Int {
+  mix.master_alloy + mix.scrap.sum(portion => portion.steps) + mix.fine_gold
+}
+
+pub spec fn total_gold(job: Job, mix: Mix) -> Int {
+  mix.scrap.sum(portion => portion.steps * portion.lot.fineness) + mix.fine_gold * job.fine_gold
+}
+
+pub spec fn is_pure_enough(job: Job, mix: Mix) -> Bool {
+  total_gold(job, mix) >= total_steps(mix) * job.target
+}
+
+pub spec fn is_heavy_enough(job: Job, mix: Mix) -> Bool {
+  total_steps(mix) * job.step.units >= job.weight.units
+}
+
+// The mix draws on each of the job's lots once, and for no more than it weighs.
+pub spec fn is_on_hand(job: Job, mix: Mix) -> Bool {
+  is_permutation(mix.scrap.map(portion => portion.lot), job.scrap)
+    and every portion in mix.scrap { portion.steps * job.step.units <= portion.lot.weight.units }
+}
+
+pub spec fn would_do(job: Job, mix: Mix) -> Bool {
+  is_pure_enough(job, mix) and is_heavy_enough(job, mix) and is_on_hand(job, mix)
+}
+
 // The steps in the melt. A weight that falls between two steps is rounded up.
 pub fn Job.melt_steps(self) -> Steps { @weight.units.ceil_div(@step.units) }
 
@@ -36,6 +65,8 @@ fn Job.steps_in(self, lot: Lot) -> Steps { lot.weight.units / @step.units }
 
 // The gold in a mix, as its steps times their fineness.
 pub fn Job.gold_in(self, mix: Mix) -> i128 {
+  claim result == total_gold(self, mix)
+
   var gold = i128(mix.fine_gold) * @fine_gold
   for portion in mix.scrap { gold += i128(portion.steps) * portion.lot.fineness }
   gold
@@ -48,9 +79,17 @@ fn steps_before(position: i128, available: Steps) -> Steps { Int(position.clamp(
 
 // The stretch of the row that ends `end` steps past the master alloy. `lots` is poorest first.
 fn Job.mix_at(self, lots: [Lot], end: i128) -> Mix {
+  claim result.scrap.map(portion => portion.lot) == lots
+  claim every portion in result.scrap { portion.steps <= @steps_in(portion.lot) }
+  claim if 0 <= end <= steps_of(self, lots) + @melt_steps() { total_steps(result) == @melt_steps() }
+
   size = @melt_steps()
   var scrap = List<Portion>(), lot_start: i128 = 0
-  for lot in lots {
+  for at, lot in lots {
+    invariant lot_start == steps_of(self, lots[..at]) and lot_start >= 0
+    invariant scrap.sum(portion => portion.steps)
+      == within(end, lot_start) - within(end - size, lot_start)
+
     available = @steps_in(lot)
     skipped = steps_before(end - size - lot_start, available)
     scrap.push(Portion { lot, steps: steps_before(end - lot_start, available) - skipped })
@@ -67,6 +106,8 @@ fn Job.mix_at(self, lots: [Lot], end: i128) -> Mix {
 // Where the richest stretch ends. That's the end of the row, unless some scrap is purer than the
 // fine gold, and then it stops before it would leave that scrap behind.
 fn Job.richest_end(self, lots: [Lot]) -> i128 {
+  claim 0 <= result <= steps_of(self, lots) + @melt_steps()
+
   var all_scrap: i128 = 0, purer_scrap: i128 = 0
   for lot in lots {
     all_scrap += @steps_in(lot)
@@ -77,6 +118,13 @@ fn Job.richest_end(self, lots: [Lot]) -> i128 {
 }
 
 pub fn plan(job: Job) -> Mix {
+  claim if succeeds { is_pure_enough(job, result) }
+  claim if succeeds { is_on_hand(job, result) }
+  claim if succeeds { is_heavy_enough(job, result) }
+  claim if succeeds {
+    (total_steps(result) - 1) * job.step.units < job.weight.units
+  }
+
   lots = job.scrap.sorted_by(lot => lot.fineness)
 
   // The stretch that ends at 0 is all master alloy, which is below any target.
