@@ -82,6 +82,7 @@ fn Job.mix_at(self, lots: [Lot], end: i128) -> Mix {
   claim result.scrap.map(portion => portion.lot) == lots
   claim every portion in result.scrap { portion.steps <= @steps_in(portion.lot) }
   claim if 0 <= end <= steps_of(self, lots) + @melt_steps() { total_steps(result) == @melt_steps() }
+  claim total_gold(self, result) == gold_at(self, lots, end)
 
   size = @melt_steps()
   var scrap = List<Portion>(), lot_start: i128 = 0
@@ -89,6 +90,8 @@ fn Job.mix_at(self, lots: [Lot], end: i128) -> Mix {
     invariant lot_start == steps_of(self, lots[..at]) and lot_start >= 0
     invariant scrap.sum(portion => portion.steps)
       == within(end, lot_start) - within(end - size, lot_start)
+    invariant scrap.sum(portion => portion.steps * portion.lot.fineness)
+      == gold_before(self, lots[..at], end) - gold_before(self, lots[..at], end - size)
 
     available = @steps_in(lot)
     skipped = steps_before(end - size - lot_start, available)
@@ -125,6 +128,11 @@ pub fn plan(job: Job) -> Mix {
     (total_steps(result) - 1) * job.step.units < job.weight.units
   }
 
+  // The gold beyond the target weighs less than one step.
+  claim if succeeds {
+    total_gold(job, result) - total_steps(result) * job.target < 24_000_000
+  }
+
   lots = job.scrap.sorted_by(lot => lot.fineness)
 
   // The stretch that ends at 0 is all master alloy, which is below any target.
@@ -133,9 +141,14 @@ pub fn plan(job: Job) -> Mix {
   if not job.is_met_by(richest) { fail Unreachable { richest } }
 
   while rich_enough - too_poor > 1 {
+    invariant 0 <= too_poor < rich_enough
+    invariant gold_at(job, lots, too_poor) < job.melt_steps() * job.target
+    invariant gold_at(job, lots, rich_enough) >= job.melt_steps() * job.target
+
     middle = too_poor + (rich_enough - too_poor) / 2
     if job.is_met_by(job.mix_at(lots, middle)) { rich_enough = middle } else { too_poor = middle }
   }
 
+  proof sliding_adds_one_step(job, lots, too_poor)
   job.mix_at(lots, rich_enough)
 }
