@@ -83,6 +83,7 @@ fn Job.mix_at(self, lots: [Lot], end: i128) -> Mix {
   claim every portion in result.scrap { portion.steps <= @steps_in(portion.lot) }
   claim if 0 <= end <= steps_of(self, lots) + @melt_steps() { total_steps(result) == @melt_steps() }
   claim total_gold(self, result) == gold_at(self, lots, end)
+  claim result.fine_gold == within(end - steps_of(self, lots), @melt_steps())
 
   size = @melt_steps()
   var scrap = List<Portion>(), lot_start: i128 = 0
@@ -110,6 +111,7 @@ fn Job.mix_at(self, lots: [Lot], end: i128) -> Mix {
 // fine gold, and then it stops before it would leave that scrap behind.
 fn Job.richest_end(self, lots: [Lot]) -> i128 {
   claim 0 <= result <= steps_of(self, lots) + @melt_steps()
+  claim result == steps_of(self, lots) + max(@melt_steps() - purer_steps(self, lots), 0)
 
   var all_scrap: i128 = 0, purer_scrap: i128 = 0
   for lot in lots {
@@ -133,15 +135,30 @@ pub fn plan(job: Job) -> Mix {
     total_gold(job, result) - total_steps(result) * job.target < 24_000_000
   }
 
+  // A job is refused only if no mix would do, even a heavier one.
+  claim if fails {
+    every other: Mix { not would_do(job, other) }
+  }
+
+  // No mix that would do has less fine gold.
+  claim if succeeds {
+    every other: Mix {
+      if would_do(job, other) { other.fine_gold >= result.fine_gold }
+    }
+  }
+
   lots = job.scrap.sorted_by(lot => lot.fineness)
 
   // The stretch that ends at 0 is all master alloy, which is below any target.
   var too_poor: i128 = 0, rich_enough = job.richest_end(lots)
   richest = job.mix_at(lots, rich_enough)
-  if not job.is_met_by(richest) { fail Unreachable { richest } }
+  if not job.is_met_by(richest) {
+    proof nothing_beats_the_richest(job, lots, rich_enough)
+    fail Unreachable { richest }
+  }
 
   while rich_enough - too_poor > 1 {
-    invariant 0 <= too_poor < rich_enough
+    invariant 0 <= too_poor < rich_enough <= job.richest_end(lots)
     invariant gold_at(job, lots, too_poor) < job.melt_steps() * job.target
     invariant gold_at(job, lots, rich_enough) >= job.melt_steps() * job.target
 
@@ -150,5 +167,6 @@ pub fn plan(job: Job) -> Mix {
   }
 
   proof sliding_adds_one_step(job, lots, too_poor)
+  proof more_fine_gold_is_needed(job, lots, too_poor)
   job.mix_at(lots, rich_enough)
 }

@@ -39,3 +39,193 @@ proof fn sliding_adds_one_step(job: Job, lots: [Lot], end: Int) {
   gold_in_one_step(job, lots, end)
   gold_in_one_step(job, lots, end - job.melt_steps())
 }
+
+// The rest shows that no other mix does better. For any fineness `level`, a mix has at most that
+// much gold in each step, plus all that the scrap holds above the level, plus what its fine gold
+// does. A stretch that takes the richest scrap has exactly that much, at its poorest step's level.
+spec fn gold_above(job: Job, lots: [Lot], level: Int) -> Int {
+  lots.sum(lot => (lot.weight.units / job.step.units) * max(lot.fineness - level, 0))
+}
+
+spec fn purer_steps(job: Job, lots: [Lot]) -> Int {
+  lots.sum(lot => if lot.fineness > job.fine_gold { lot.weight.units / job.step.units } else { 0 })
+}
+
+spec fn is_poorest_first(lots: [Lot]) -> Bool {
+  every j in 0..lots.size {
+    every i in 0..j { lots[i].fineness <= lots[j].fineness }
+  }
+}
+
+// The fineness of one step of the scrap, or 0 for the master alloy before it.
+spec fn fineness_at(job: Job, lots: [Lot], position: Int) -> Int {
+  claim result >= 0
+  claim result == 0 or any lot in lots { lot.fineness == result }
+
+  last = lots.last() else return 0
+  rest = lots[..lots.size - 1]
+  if position >= steps_of(job, rest) { last.fineness } else { fineness_at(job, rest, position) }
+}
+
+// The gold in the scrap from `position` on.
+spec fn gold_from(job: Job, lots: [Lot], position: Int) -> Int {
+  gold_before(job, lots, steps_of(job, lots)) - gold_before(job, lots, position)
+}
+
+proof fn no_gold_past_the_scrap(job: Job, lots: [Lot], position: Int) {
+  require position >= steps_of(job, lots)
+  claim gold_before(job, lots, position)
+    == lots.sum(lot => (lot.weight.units / job.step.units) * lot.fineness)
+
+  if lots.size > 0 { no_gold_past_the_scrap(job, lots[..lots.size - 1], position) }
+}
+
+proof fn nothing_above(job: Job, lots: [Lot], level: Int) {
+  require every lot in lots { lot.fineness <= level }
+  claim gold_above(job, lots, level) == 0
+}
+
+// A level fits a position if it divides the scrap before it from the scrap after it.
+spec fn fits(job: Job, lots: [Lot], position: Int, level: Int) -> Bool {
+  gold_from(job, lots, position)
+    == level * (steps_of(job, lots) - position) + gold_above(job, lots, level)
+}
+
+proof fn own_fineness_fits(job: Job, lots: [Lot], position: Int) {
+  require is_poorest_first(lots), position <= steps_of(job, lots)
+  claim fits(job, lots, position, fineness_at(job, lots, position))
+
+  last = lots.last() else return
+  rest = lots[..lots.size - 1]
+  no_gold_past_the_scrap(job, rest, steps_of(job, rest))
+  no_gold_past_the_scrap(job, rest, steps_of(job, lots))
+  if position >= steps_of(job, rest) {
+    no_gold_past_the_scrap(job, rest, position)
+    nothing_above(job, lots, last.fineness)
+  } else {
+    own_fineness_fits(job, rest, position)
+    prove fineness_at(job, rest, position) <= last.fineness
+  }
+}
+
+proof fn fine_gold_fits(job: Job, lots: [Lot]) {
+  require is_poorest_first(lots)
+  claim fits(job, lots, steps_of(job, lots) - purer_steps(job, lots), job.fine_gold)
+
+  last = lots.last() else return
+  rest = lots[..lots.size - 1]
+  no_gold_past_the_scrap(job, rest, steps_of(job, rest))
+  no_gold_past_the_scrap(job, rest, steps_of(job, lots))
+  if last.fineness <= job.fine_gold {
+    nothing_above(job, lots, job.fine_gold)
+    prove purer_steps(job, lots) == 0
+  } else {
+    fine_gold_fits(job, rest)
+  }
+}
+
+proof fn purer_scrap_is_last(job: Job, lots: [Lot], position: Int) {
+  require is_poorest_first(lots), position < steps_of(job, lots)
+  claim (fineness_at(job, lots, position) > job.fine_gold)
+    == (position >= steps_of(job, lots) - purer_steps(job, lots))
+
+  last = lots.last() else return
+  rest = lots[..lots.size - 1]
+  prove if last.fineness <= job.fine_gold { purer_steps(job, lots) == 0 }
+  if position < steps_of(job, rest) { purer_scrap_is_last(job, rest, position) }
+}
+
+proof fn portions_are_bounded(job: Job, portions: [Portion], level: Int) {
+  require every portion in portions { portion.steps * job.step.units <= portion.lot.weight.units }
+  claim portions.sum(portion => portion.steps * portion.lot.fineness)
+    <= level * portions.sum(portion => portion.steps)
+      + gold_above(job, portions.map(portion => portion.lot), level)
+
+  last = portions.last() else return
+  portions_are_bounded(job, portions[..portions.size - 1], level)
+  available = last.lot.weight.units / job.step.units
+  prove last.steps <= available
+  prove last.steps * (last.lot.fineness - level) <= available * max(last.lot.fineness - level, 0)
+}
+
+proof fn mix_is_bounded(job: Job, lots: [Lot], mix: Mix, level: Int) {
+  require is_permutation(lots, job.scrap), is_on_hand(job, mix), level >= 0
+  claim total_gold(job, mix)
+    <= level * total_steps(mix)
+      + gold_above(job, lots, level)
+      + mix.fine_gold * (job.fine_gold - level)
+
+  portions_are_bounded(job, mix.scrap, level)
+  prove gold_above(job, mix.scrap.map(portion => portion.lot), level)
+    == gold_above(job, job.scrap, level)
+  prove gold_above(job, lots, level) == gold_above(job, job.scrap, level)
+}
+
+// If a stretch that takes the richest scrap falls short, so does any mix whose fine gold doesn't
+// give it more above the level.
+proof fn falls_short_too(job: Job, lots: [Lot], end: Int, level: Int, other: Mix) {
+  spec size = job.melt_steps()
+  spec fine_steps = end - steps_of(job, lots)
+
+  require is_permutation(lots, job.scrap), 0 <= fine_steps <= size
+  require level >= 0,
+    fits(job, lots, end - size, level),
+    gold_at(job, lots, end) < size * job.target
+  require 0 <= fine_steps * (job.fine_gold - level)
+  require other.fine_gold * (job.fine_gold - level) <= fine_steps * (job.fine_gold - level)
+
+  claim not would_do(job, other)
+
+  if not would_do(job, other) { return }
+  no_gold_past_the_scrap(job, lots, end)
+  no_gold_past_the_scrap(job, lots, steps_of(job, lots))
+  mix_is_bounded(job, lots, other, level)
+  prove gold_at(job, lots, end)
+    == level * size + gold_above(job, lots, level) + fine_steps * (job.fine_gold - level)
+  prove gold_above(job, lots, level) >= 0
+  prove level < job.target
+  prove total_steps(other) >= size
+  mul_monotonic(size, total_steps(other), job.target - level)
+}
+
+proof fn nothing_beats_the_richest(job: Job, lots: [Lot], end: Int) {
+  require is_permutation(lots, job.scrap), is_poorest_first(lots)
+  require end == steps_of(job, lots) + max(job.melt_steps() - purer_steps(job, lots), 0)
+  require gold_at(job, lots, end) < job.melt_steps() * job.target
+  claim every other: Mix { not would_do(job, other) }
+
+  start = end - job.melt_steps()
+  prove purer_steps(job, lots) >= 0
+  if purer_steps(job, lots) < job.melt_steps() {
+    fine_gold_fits(job, lots)
+    prove every other: Mix { not would_do(job, other) } by {
+      falls_short_too(job, lots, end, job.fine_gold, other)
+    }
+  } else {
+    own_fineness_fits(job, lots, start)
+    purer_scrap_is_last(job, lots, start)
+    prove every other: Mix { not would_do(job, other) } by {
+      falls_short_too(job, lots, end, fineness_at(job, lots, start), other)
+    }
+  }
+}
+
+proof fn more_fine_gold_is_needed(job: Job, lots: [Lot], end: Int) {
+  require is_permutation(lots, job.scrap), is_poorest_first(lots)
+  require end < steps_of(job, lots) + max(job.melt_steps() - purer_steps(job, lots), 0)
+  require gold_at(job, lots, end) < job.melt_steps() * job.target
+  claim every other: Mix {
+    if would_do(job, other) { other.fine_gold > end - steps_of(job, lots) }
+  }
+
+  if end < steps_of(job, lots) { return }
+  start = end - job.melt_steps()
+  prove purer_steps(job, lots) >= 0
+  own_fineness_fits(job, lots, start)
+  purer_scrap_is_last(job, lots, start)
+  prove every other: Mix {
+    if other.fine_gold <= end - steps_of(job, lots) { not would_do(job, other) }
+  } by {
+    falls_short_too(job, lots, end, fineness_at(job, lots, start), other)
+  }
+}
