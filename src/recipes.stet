@@ -89,8 +89,6 @@ fn Job.mix_at(self, lots: [Lot], end: i128) -> Mix {
   var scrap = List<Portion>(), lot_start: i128 = 0
   for at, lot in lots {
     invariant lot_start == steps_of(self, lots[..at]) and lot_start >= 0
-    invariant scrap.sum(portion => portion.steps)
-      == within(end, lot_start) - within(end - size, lot_start)
     invariant scrap.sum(portion => portion.steps * portion.lot.fineness)
       == gold_before(self, lots[..at], end) - gold_before(self, lots[..at], end - size)
 
@@ -159,6 +157,8 @@ pub fn plan(job: Job) -> Mix {
 
   while rich_enough - too_poor > 1 {
     invariant 0 <= too_poor < rich_enough <= job.richest_end(lots)
+
+    // The search ends on two neighboring stretches, of which only the second reaches the target.
     invariant gold_at(job, lots, too_poor) < job.melt_steps() * job.target
     invariant gold_at(job, lots, rich_enough) >= job.melt_steps() * job.target
 

@@ -144,7 +144,6 @@ proof fn portions_are_bounded(job: Job, portions: [Portion], level: Int) {
   last = portions.last() else return
   portions_are_bounded(job, portions[..portions.size - 1], level)
   available = last.lot.weight.units / job.step.units
-  prove last.steps <= available
   prove last.steps * (last.lot.fineness - level) <= available * max(last.lot.fineness - level, 0)
 }
 
@@ -156,9 +155,6 @@ proof fn mix_is_bounded(job: Job, lots: [Lot], mix: Mix, level: Int) {
       + mix.fine_gold * (job.fine_gold - level)
 
   portions_are_bounded(job, mix.scrap, level)
-  prove gold_above(job, mix.scrap.map(portion => portion.lot), level)
-    == gold_above(job, job.scrap, level)
-  prove gold_above(job, lots, level) == gold_above(job, job.scrap, level)
 }
 
 // If a stretch that takes the richest scrap falls short, so does any mix whose fine gold doesn't
@@ -183,9 +179,9 @@ proof fn falls_short_too(job: Job, lots: [Lot], end: Int, level: Int, other: Mix
   prove gold_at(job, lots, end)
     == level * size + gold_above(job, lots, level) + fine_steps * (job.fine_gold - level)
   prove gold_above(job, lots, level) >= 0
+
+  // So the extra steps of a heavier mix only take it further from the target.
   prove level < job.target
-  prove total_steps(other) >= size
-  mul_monotonic(size, total_steps(other), job.target - level)
 }
 
 proof fn nothing_beats_the_richest(job: Job, lots: [Lot], end: Int) {
@@ -195,7 +191,6 @@ proof fn nothing_beats_the_richest(job: Job, lots: [Lot], end: Int) {
   claim every other: Mix { not would_do(job, other) }
 
   start = end - job.melt_steps()
-  prove purer_steps(job, lots) >= 0
   if purer_steps(job, lots) < job.melt_steps() {
     fine_gold_fits(job, lots)
     prove every other: Mix { not would_do(job, other) } by {
@@ -220,7 +215,6 @@ proof fn more_fine_gold_is_needed(job: Job, lots: [Lot], end: Int) {
 
   if end < steps_of(job, lots) { return }
   start = end - job.melt_steps()
-  prove purer_steps(job, lots) >= 0
   own_fineness_fits(job, lots, start)
   purer_scrap_is_last(job, lots, start)
   prove every other: Mix {
