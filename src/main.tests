@@ -1,6 +1,8 @@
 // These tests run the real main on a simulated machine.
+import random
 import server/scenarios { CommandResult, run_command, start_command }
-import ./measures { Millionths }
+import ./goldsmith { Metal, Order, Spelling }
+import ./recipes { Job }
 
 fn with_tool(scene: fn()) { scenarios.run(main, autostart: false, scene) }
 
@@ -57,60 +59,82 @@ test "a wrong option exits with 2, and is named" with scenarios {
   })
 }
 
+fn check_answer(order: Order, spelling: Spelling) {
+  with_tool(() => order.check(run_command(order.arguments(spelling))))
+}
+
 type Thousandths = Int where 0 <= it <= 50_000
 type Step = Int where 1 <= it <= 500
 type Hallmark = Int where 101 <= it <= 1000
 type Karat = Int where 1 <= it <= 24
 
-fn thousandths_text(count: Int) -> Text { "{count / 1000}.{(count % 1000).zero_pad(3)}" }
-
-fn read_thousandths(text: Str) -> Int {
-  number = Millionths.read(text) else panic("the recipe has a number here")
-  expect number.units % 1000 == 0
-  number.units / 1000
-}
-
-// This checks the recipe as a goldsmith would, from what was typed and what was printed alone.
-test "the printed amounts keep the rules" (
+test "the printed answer keeps the rules, for whole karats and hallmarks" (
   weight: Thousandths,
   karat: Karat,
   step: Step,
   fine_gold: Hallmark,
   lots: List<(Thousandths, Hallmark)>,
 ) with scenarios {
-  wanted = weight + 1
-  var arguments = "-w {thousandths_text(wanted)} -k {karat} --step {thousandths_text(step)}"
-  arguments += " -f {fine_gold}"
-  for (on_hand, hallmark) in lots { arguments += " -s {thousandths_text(on_hand)}@{hallmark}" }
+  order = Order {
+    weight: (weight + 1) * 1000,
+    karat: karat * 1_000_000,
+    step: step * 1000,
+    fine_gold: fine_gold * 24_000,
+    scrap: lots.map(lot => Metal { weight: lot.0 * 1000, fineness: lot.1 * 24_000 }),
+  }
 
-  with_tool(() => {
-    run = run_command(arguments)
-    if run.exit_code == 1 {
-      expect run.stdout == "" and fine_gold * 24 < karat * 1000
-      return
-    }
+  check_answer(order, :per_thousand)
+}
 
-    expect run.exit_code == 0
-    var total = 0, gold = 0, listed = List<(Int, Int)>()
-    for line in run.stdout.lines()[1..lots.size + 3] {
-      words = line.words().list()
-      amount = read_thousandths(words[words.size - 1])
-      expect amount >= 0 and amount % step == 0
-      total += amount
-      if words[0] == "Fine" { gold += amount * fine_gold }
-      if words[0] == "Scrap" {
-        hallmark = read_thousandths(words[2]) / 1000
-        on_hand = read_thousandths(words[3])
-        expect amount <= on_hand
-        gold += amount * hallmark
-        listed.push((on_hand, hallmark))
-      }
-    }
+test "the printed answer keeps the rules, for any job" (job: Job, spelling: Spelling)
+    with scenarios {
+  order = Order {
+    weight: job.weight.units,
+    karat: job.target,
+    step: job.step.units,
+    fine_gold: job.fine_gold,
+    scrap: job.scrap.map(lot => Metal { weight: lot.weight.units, fineness: lot.fineness }),
+  }
 
-    expect listed.sorted() == lots.map(lot => (Int(lot.0), Int(lot.1))).sorted()
-    expect wanted <= total < wanted + step
-    expect gold * 24 >= total * karat * 1000
-  })
+  check_answer(order, spelling)
+}
+
+// Ends in a random number of zeros, so that round numbers and ties come up as well as long numbers.
+fn draw(edit rng: random.Rng, low: Int, high: Int) -> Int {
+  number = rng.between(low, high)
+  max(number - number % 10.pow(rng.below("{number}".size)), low)
+}
+
+fn draw_fineness(edit rng: random.Rng, low: Int) -> Int {
+  if rng.chance(0.3) {
+    draw(edit rng, low, 24_000_000)
+  } else {
+    24 * draw(edit rng, low / 24, 1_000_000)
+  }
+}
+
+// Generated values lean to the ends of their ranges, where one lot or one step is the whole melt.
+// Here the weights are in proportion, at any size, so that several lots are blended.
+test "the printed answer keeps the rules, for blends to any decimal place" (
+  seed: u64,
+  spelling: Spelling,
+) with scenarios {
+  var rng = random.new(seed)
+  heaviest = 10.pow(rng.between(2, 18))
+  var order = Order {
+    weight: draw(edit rng, 1, heaviest),
+    karat: draw(edit rng, 1, 24_000_000),
+    step: draw(edit rng, 1, max(heaviest / 10.pow(rng.between(1, 8)), 1)),
+    fine_gold: draw_fineness(edit rng, if rng.chance(0.5) { 23_000_000 } else { 0 }),
+    scrap: [],
+  }
+
+  for _ in 0..rng.below(7) {
+    weight = draw(edit rng, 0, heaviest / 3)
+    order.scrap.push(Metal { weight, fineness: draw_fineness(edit rng, 0) })
+  }
+
+  check_answer(order, spelling)
 }
 
 test "the help says how to write a fineness" with scenarios {
