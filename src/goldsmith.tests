@@ -122,9 +122,25 @@ fn Order.read_table(self, lines: [Str]) -> List<Metal> {
   expect listed.sorted_by(lot => (lot.fineness, lot.weight))
     == @scrap.sorted_by(lot => (lot.fineness, lot.weight))
 
-  mix.push(@read_row(lines[lines.size - 2], "Fine gold", @fine_gold))
-  mix.push(@read_row(lines[lines.size - 1], "Master alloy", 0))
-  mix
+  fine_gold = @read_row(lines[lines.size - 2], "Fine gold", @fine_gold)
+  master_alloy = @read_row(lines[lines.size - 1], "Master alloy", 0)
+  for at, lot in listed {
+    if mix[at].weight == @weighable(lot) { continue }
+    @check_left_over(lot, mix)
+    expect master_alloy.weight == 0 or lot.fineness > @karat and fine_gold.weight == 0
+  }
+
+  mix + [fine_gold, master_alloy]
+}
+
+// Scrap that's left over is never passed over for a lot that's further from the target on that
+// side.
+fn Order.check_left_over(self, lot: Metal, used: [Metal]) {
+  for portion in used {
+    if portion.weight == 0 { continue }
+    expect not (portion.fineness < lot.fineness <= @karat)
+    expect not (@karat <= lot.fineness < portion.fineness)
+  }
 }
 
 fn Order.read_row(self, line: Str, name: Str, fineness: Int, on_hand: Str = "") -> Metal {

@@ -31,9 +31,8 @@ pub data Mix { master_alloy: Steps, scrap: List<Portion>, fine_gold: Steps }
 pub data Unreachable { richest: Mix }
 
 // The terms that the claims use. They share no arithmetic with the code.
-pub spec fn total_steps(mix: Mix) -> Int {
-  mix.master_alloy + mix.scrap.sum(portion => portion.steps) + mix.fine_gold
-}
+pub spec fn scrap_steps(mix: Mix) -> Int { mix.scrap.sum(portion => portion.steps) }
+pub spec fn total_steps(mix: Mix) -> Int { mix.master_alloy + scrap_steps(mix) + mix.fine_gold }
 
 pub spec fn total_gold(job: Job, mix: Mix) -> Int {
   mix.scrap.sum(portion => portion.steps * portion.lot.fineness) + mix.fine_gold * job.fine_gold
@@ -51,6 +50,10 @@ pub spec fn is_heavy_enough(job: Job, mix: Mix) -> Bool {
 pub spec fn is_on_hand(job: Job, mix: Mix) -> Bool {
   is_permutation(mix.scrap.map(portion => portion.lot), job.scrap)
     and every portion in mix.scrap { portion.steps * job.step.units <= portion.lot.weight.units }
+}
+
+pub spec fn leaves_a_step(job: Job, portion: Portion) -> Bool {
+  (portion.steps + 1) * job.step.units <= portion.lot.weight.units
 }
 
 pub spec fn would_do(job: Job, mix: Mix) -> Bool {
@@ -84,6 +87,8 @@ fn Job.mix_at(self, lots: [Lot], end: i128) -> Mix {
   claim if 0 <= end <= steps_of(self, lots) + @melt_steps() { total_steps(result) == @melt_steps() }
   claim total_gold(self, result) == gold_at(self, lots, end)
   claim result.fine_gold == within(end - steps_of(self, lots), @melt_steps())
+  claim result.master_alloy == @melt_steps() - within(end, @melt_steps())
+  claim if end <= @melt_steps() { takes_all_before(self, lots, end, result.scrap) }
 
   size = @melt_steps()
   var scrap = List<Portion>(), lot_start: i128 = 0
@@ -91,6 +96,8 @@ fn Job.mix_at(self, lots: [Lot], end: i128) -> Mix {
     invariant lot_start == steps_of(self, lots[..at]) and lot_start >= 0
     invariant scrap.sum(portion => portion.steps * portion.lot.fineness)
       == gold_before(self, lots[..at], end) - gold_before(self, lots[..at], end - size)
+    invariant scrap.size == at
+    invariant if end <= size { takes_all_before(self, lots, end, scrap) }
 
     available = @steps_in(lot)
     skipped = steps_before(end - size - lot_start, available)
@@ -145,6 +152,23 @@ pub fn plan(job: Job) -> Mix {
     }
   }
 
+  // Scrap that stays on the bench while master alloy goes in is richer than the target, and no fine
+  // gold goes in then.
+  claim if succeeds and result.master_alloy > 0 {
+    every portion in result.scrap {
+      if leaves_a_step(job, portion) { portion.lot.fineness > job.target and result.fine_gold == 0 }
+    }
+  }
+
+  // More scrap can't take the master alloy's place without putting more gold in the melt.
+  claim if succeeds and result.master_alloy > 0 {
+    every other: Mix {
+      if is_on_hand(job, other) and scrap_steps(other) > scrap_steps(result) {
+        total_gold(job, other) > total_gold(job, result)
+      }
+    }
+  }
+
   lots = job.scrap.sorted_by(lot => lot.fineness)
 
   // The stretch that ends at 0 is all master alloy, which is below any target.
@@ -168,5 +192,7 @@ pub fn plan(job: Job) -> Mix {
 
   proof sliding_adds_one_step(job, lots, too_poor)
   proof more_fine_gold_is_needed(job, lots, too_poor)
-  job.mix_at(lots, rich_enough)
+  mix = job.mix_at(lots, rich_enough)
+  proof if mix.master_alloy > 0 { scrap_comes_first(job, lots, rich_enough, mix.scrap) }
+  mix
 }

@@ -40,9 +40,10 @@ proof fn sliding_adds_one_step(job: Job, lots: [Lot], end: Int) {
   gold_in_one_step(job, lots, end - job.melt_steps())
 }
 
-// The rest shows that no other mix does better. For any fineness `level`, a mix has at most that
-// much gold in each step, plus all that the scrap holds above the level, plus what its fine gold
-// does. A stretch that takes the richest scrap has exactly that much, at its poorest step's level.
+// The next lemmas show that no other mix does better. For any fineness `level`, a mix has at most
+// that much gold in each step, plus all that the scrap holds above the level, plus what its fine
+// gold does. A stretch that takes the richest scrap has exactly that much, at its poorest step's
+// level.
 spec fn gold_above(job: Job, lots: [Lot], level: Int) -> Int {
   lots.sum(lot => (lot.weight.units / job.step.units) * max(lot.fineness - level, 0))
 }
@@ -72,10 +73,13 @@ spec fn gold_from(job: Job, lots: [Lot], position: Int) -> Int {
   gold_before(job, lots, steps_of(job, lots)) - gold_before(job, lots, position)
 }
 
+spec fn gold_in_all(job: Job, lots: [Lot]) -> Int {
+  lots.sum(lot => (lot.weight.units / job.step.units) * lot.fineness)
+}
+
 proof fn no_gold_past_the_scrap(job: Job, lots: [Lot], position: Int) {
   require position >= steps_of(job, lots)
-  claim gold_before(job, lots, position)
-    == lots.sum(lot => (lot.weight.units / job.step.units) * lot.fineness)
+  claim gold_before(job, lots, position) == gold_in_all(job, lots)
 
   if lots.size > 0 { no_gold_past_the_scrap(job, lots[..lots.size - 1], position) }
 }
@@ -221,5 +225,110 @@ proof fn more_fine_gold_is_needed(job: Job, lots: [Lot], end: Int) {
     if other.fine_gold <= end - steps_of(job, lots) { not would_do(job, other) }
   } by {
     falls_short_too(job, lots, end, fineness_at(job, lots, start), other)
+  }
+}
+
+// The rest is about a stretch that still has master alloy in it, and so takes the poorest scrap.
+spec fn takes_all_before(job: Job, lots: [Lot], end: Int, portions: [Portion]) -> Bool {
+  portions.size <= lots.size and every i in 0..portions.size {
+    portions[i].lot == lots[i]
+      and portions[i].steps
+        == within(end - steps_of(job, lots[..i]), lots[i].weight.units / job.step.units)
+  }
+}
+
+// The bound on a mix's gold holds for what it leaves behind too.
+proof fn leftovers_are_bounded(job: Job, portions: [Portion], level: Int) {
+  spec lots = portions.map(portion => portion.lot)
+
+  require every portion in portions { portion.steps * job.step.units <= portion.lot.weight.units }
+
+  claim portions.sum(portion => portion.steps) <= steps_of(job, lots)
+  claim gold_in_all(job, lots) - portions.sum(portion => portion.steps * portion.lot.fineness)
+    <= level * (steps_of(job, lots) - portions.sum(portion => portion.steps))
+      + gold_above(job, lots, level)
+
+  last = portions.last() else return
+  leftovers_are_bounded(job, portions[..portions.size - 1], level)
+  available = last.lot.weight.units / job.step.units
+  prove last.steps <= available
+  prove (available - last.steps) * (last.lot.fineness - level)
+    <= available * max(last.lot.fineness - level, 0)
+}
+
+proof fn all_scrap_is_bounded(job: Job, lots: [Lot], level: Int) {
+  claim gold_in_all(job, lots) <= level * steps_of(job, lots) + gold_above(job, lots, level)
+
+  last = lots.last() else return
+  all_scrap_is_bounded(job, lots[..lots.size - 1], level)
+  available = last.weight.units / job.step.units
+  prove available * (last.fineness - level) <= available * max(last.fineness - level, 0)
+}
+
+proof fn later_lots_are_no_poorer(job: Job, lots: [Lot], position: Int, at: Int) {
+  require is_poorest_first(lots), 0 <= at < lots.size
+  require position < steps_of(job, lots[..at]) + lots[at].weight.units / job.step.units
+  claim position < steps_of(job, lots)
+  claim fineness_at(job, lots, position) <= lots[at].fineness
+
+  if at < lots.size - 1 {
+    later_lots_are_no_poorer(job, lots[..lots.size - 1], position, at)
+  }
+}
+
+// The scrap that made up for the master alloy is richer than the target, and so is the next step.
+proof fn next_step_is_rich(job: Job, lots: [Lot], end: Int) {
+  require is_poorest_first(lots), 0 <= end < job.melt_steps(), end <= steps_of(job, lots)
+  require gold_before(job, lots, end) >= job.melt_steps() * job.target
+  claim fineness_at(job, lots, end) > job.target
+
+  level = fineness_at(job, lots, end)
+  own_fineness_fits(job, lots, end)
+  no_gold_past_the_scrap(job, lots, steps_of(job, lots))
+  all_scrap_is_bounded(job, lots, level)
+  prove gold_before(job, lots, end) <= level * end
+}
+
+proof fn more_scrap_has_more_gold(job: Job, lots: [Lot], end: Int, other: Mix) {
+  require is_permutation(lots, job.scrap), is_poorest_first(lots), 0 <= end < job.melt_steps()
+  require gold_at(job, lots, end) >= job.melt_steps() * job.target
+  require is_on_hand(job, other), scrap_steps(other) > min(end, steps_of(job, lots))
+  claim total_gold(job, other) > gold_at(job, lots, end)
+
+  level = fineness_at(job, lots, end)
+  leftovers_are_bounded(job, other.scrap, level)
+  prove end < scrap_steps(other) <= steps_of(job, lots)
+  prove gold_at(job, lots, end) == gold_before(job, lots, end)
+  next_step_is_rich(job, lots, end)
+  own_fineness_fits(job, lots, end)
+  no_gold_past_the_scrap(job, lots, steps_of(job, lots))
+  prove total_gold(job, other) >= gold_before(job, lots, end) + level * (scrap_steps(other) - end)
+}
+
+proof fn scrap_comes_first(job: Job, lots: [Lot], end: Int, portions: [Portion]) {
+  require is_permutation(lots, job.scrap), is_poorest_first(lots), 0 <= end < job.melt_steps()
+  require gold_at(job, lots, end) >= job.melt_steps() * job.target
+  require takes_all_before(job, lots, end, portions)
+  claim every portion in portions {
+    if leaves_a_step(job, portion) {
+      portion.lot.fineness > job.target and end < steps_of(job, lots)
+    }
+  }
+
+  claim every other: Mix {
+    if is_on_hand(job, other) and scrap_steps(other) > min(end, steps_of(job, lots)) {
+      total_gold(job, other) > gold_at(job, lots, end)
+    }
+  } by {
+    more_scrap_has_more_gold(job, lots, end, other)
+  }
+
+  prove every i in 0..portions.size {
+    if leaves_a_step(job, portions[i]) {
+      lots[i].fineness > job.target and end < steps_of(job, lots)
+    }
+  } by {
+    later_lots_are_no_poorer(job, lots, end, i)
+    next_step_is_rich(job, lots, end)
   }
 }
