@@ -18,9 +18,7 @@ fn report_error(exit_code: u8, message: Str) -> u8 {
 fn main() -> u8 {
   given = cli.read<Options>("melt", reject_repeats: true) catch e { return cli.report(e) }
   job = given.job() catch e { return report_error(invalid_option, e.message()) }
-  mix = recipes.plan(job) catch e {
-    return report_error(out_of_reach, report.refusal(job, e.richest))
-  }
+  mix = recipes.plan(job) catch e { return report_error(out_of_reach, report.refusal(job, e)) }
 
   io.with_stdout(print => print(report.recipe(job, mix))) catch e {
     return report_error(output_lost, "the recipe is incomplete: {e.text()}")

@@ -28,7 +28,10 @@ pub data Portion { lot: Lot, steps: Steps }
 pub data Mix { master_alloy: Steps, scrap: List<Portion>, fine_gold: Steps }
 
 // Even the richest mix of the job's weight is below its target.
-pub data Unreachable { richest: Mix }
+pub data Unreachable { richest: Mix, pure_scrap: Shortage }
+
+// How the weighable scrap that's at or above the target falls short.
+pub type Shortage = missing | too_little
 
 // The terms that the claims use. They share no arithmetic with the code.
 pub spec fn scrap_steps(mix: Mix) -> Int { mix.scrap.sum(portion => portion.steps) }
@@ -46,6 +49,11 @@ pub spec fn is_heavy_enough(job: Job, mix: Mix) -> Bool {
   total_steps(mix) * job.step.units >= job.weight.units
 }
 
+// The mix is heavy enough, and less than one step over.
+pub spec fn is_the_weight(job: Job, mix: Mix) -> Bool {
+  is_heavy_enough(job, mix) and (total_steps(mix) - 1) * job.step.units < job.weight.units
+}
+
 // The mix draws on each of the job's lots once, and for no more than it weighs.
 pub spec fn is_on_hand(job: Job, mix: Mix) -> Bool {
   is_permutation(mix.scrap.map(portion => portion.lot), job.scrap)
@@ -58,6 +66,16 @@ pub spec fn leaves_a_step(job: Job, portion: Portion) -> Bool {
 
 pub spec fn would_do(job: Job, mix: Mix) -> Bool {
   is_pure_enough(job, mix) and is_heavy_enough(job, mix) and is_on_hand(job, mix)
+}
+
+// `mix` has at least as much gold for its weight as `other` has.
+pub spec fn is_as_rich_as(job: Job, mix: Mix, other: Mix) -> Bool {
+  total_gold(job, mix) * total_steps(other) >= total_gold(job, other) * total_steps(mix)
+}
+
+// The whole steps of scrap that are at or above the target.
+pub spec fn pure_steps(job: Job, lots: [Lot]) -> Int {
+  lots.sum(lot => if lot.fineness >= job.target { lot.weight.units / job.step.units } else { 0 })
 }
 
 // The steps in the melt. A weight that falls between two steps is rounded up.
@@ -127,13 +145,15 @@ fn Job.richest_end(self, lots: [Lot]) -> i128 {
   all_scrap + max(@melt_steps() - purer_scrap, 0)
 }
 
+fn Job.pure_scrap_shortage(self) -> Shortage {
+  has_some = @scrap.any(lot => @steps_in(lot) > 0 and lot.fineness >= @target)
+  if has_some { :too_little } else { :missing }
+}
+
 pub fn plan(job: Job) -> Mix {
   claim if succeeds { is_pure_enough(job, result) }
   claim if succeeds { is_on_hand(job, result) }
-  claim if succeeds { is_heavy_enough(job, result) }
-  claim if succeeds {
-    (total_steps(result) - 1) * job.step.units < job.weight.units
-  }
+  claim if succeeds { is_the_weight(job, result) }
 
   // The gold beyond the target weighs less than one step.
   claim if succeeds {
@@ -143,6 +163,29 @@ pub fn plan(job: Job) -> Mix {
   // A job is refused only if no mix would do, even a heavier one.
   claim if fails {
     every other: Mix { not would_do(job, other) }
+  }
+
+  // The mix that a refusal names could be made, and none that's heavy enough is richer.
+  claim if fails Unreachable { richest, .. } {
+    is_on_hand(job, richest) and is_the_weight(job, richest) and not is_pure_enough(job, richest)
+  }
+
+  claim if fails Unreachable { richest, .. } {
+    every other: Mix {
+      if is_on_hand(job, other) and is_heavy_enough(job, other) {
+        is_as_rich_as(job, richest, other)
+      }
+    }
+  }
+
+  // The reasons for a refusal are true.
+  claim if fails { job.fine_gold < job.target }
+  claim if fails {
+    pure_steps(job, job.scrap) * job.step.units < job.weight.units
+  }
+
+  claim if fails Unreachable { pure_scrap, .. } {
+    (pure_scrap == :missing) == (pure_steps(job, job.scrap) == 0)
   }
 
   // No mix that would do has less fine gold.
@@ -176,7 +219,7 @@ pub fn plan(job: Job) -> Mix {
   richest = job.mix_at(lots, rich_enough)
   if not job.is_met_by(richest) {
     proof nothing_beats_the_richest(job, lots, rich_enough)
-    fail Unreachable { richest }
+    fail Unreachable { richest, pure_scrap: job.pure_scrap_shortage() }
   }
 
   while rich_enough - too_poor > 1 {

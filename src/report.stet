@@ -1,7 +1,7 @@
 // Words a recipe, or the reason that there's none, for the goldsmith.
 import unicode
 import ./measures { Fineness, Millionths, karat_text, per_thousand_text, weight_text }
-import ./recipes { Job, Mix, Steps }
+import ./recipes { Job, Mix, Steps, Unreachable }
 
 pub fn recipe(job: Job, mix: Mix) -> Text {
   var rows: List<List<Text>> = [["Ingredient", "Karat", "Fineness", "On hand", "Weigh out"]]
@@ -18,18 +18,15 @@ pub fn recipe(job: Job, mix: Mix) -> Text {
 }
 
 // Fine gold never runs out, so a refusal always means that it's below the target.
-pub fn refusal(job: Job, richest: Mix) -> Text {
+pub fn refusal(job: Job, why: Unreachable) -> Text {
   wanted = "{weight_text(job.weight, job.step)} of {karat_text(job.target)}"
-  has_pure_scrap =
-    richest.scrap.any(portion => portion.steps > 0 and portion.lot.fineness >= job.target)
-  scrap = if has_pure_scrap {
-    "too little of the scrap is pure enough"
-  } else {
-    "no weighable scrap is pure enough"
+  scrap = match why.pure_scrap {
+    :too_little => "too little of the scrap is pure enough"
+    :missing => "no weighable scrap is pure enough"
   }
 
   reason = "the fine gold is only {karat_text(job.fine_gold)}, and {scrap}"
-  "can't make {wanted}: {reason}. The richest mix is {purity_text(job, richest)}."
+  "can't make {wanted}: {reason}. The richest mix is {purity_text(job, why.richest)}."
 }
 
 fn row(job: Job, name: Str, fineness: Fineness, on_hand: Str, steps: Steps) -> List<Text> {

@@ -9,7 +9,7 @@ const ten_of_18k = Job {
 }
 
 fn answer(job: Job) -> Text {
-  mix = recipes.plan(job) catch e { return refusal(job, e.richest) }
+  mix = recipes.plan(job) catch e { return refusal(job, e) }
   recipe(job, mix)
 }
 

@@ -188,25 +188,82 @@ proof fn falls_short_too(job: Job, lots: [Lot], end: Int, level: Int, other: Mix
   prove level < job.target
 }
 
-proof fn nothing_beats_the_richest(job: Job, lots: [Lot], end: Int) {
-  require is_permutation(lots, job.scrap), is_poorest_first(lots)
-  require end == steps_of(job, lots) + max(job.melt_steps() - purer_steps(job, lots), 0)
-  require gold_at(job, lots, end) < job.melt_steps() * job.target
-  claim every other: Mix { not would_do(job, other) }
+// The fineness of the poorest metal in the richest stretch.
+spec fn richest_level(job: Job, lots: [Lot]) -> Int {
+  if purer_steps(job, lots) < job.melt_steps() { return job.fine_gold }
+  fineness_at(job, lots, steps_of(job, lots) - job.melt_steps())
+}
 
-  start = end - job.melt_steps()
+proof fn richest_meets_the_bound(job: Job, lots: [Lot], end: Int) {
+  spec level = richest_level(job, lots)
+
+  require is_poorest_first(lots)
+  require end == steps_of(job, lots) + max(job.melt_steps() - purer_steps(job, lots), 0)
+
+  claim level >= job.fine_gold
+  claim gold_at(job, lots, end) == level * job.melt_steps() + gold_above(job, lots, level)
+
+  no_gold_past_the_scrap(job, lots, end)
+  no_gold_past_the_scrap(job, lots, steps_of(job, lots))
+  prove gold_at(job, lots, end)
+    == gold_from(job, lots, end - job.melt_steps()) + (end - steps_of(job, lots)) * job.fine_gold
   if purer_steps(job, lots) < job.melt_steps() {
     fine_gold_fits(job, lots)
-    prove every other: Mix { not would_do(job, other) } by {
-      falls_short_too(job, lots, end, job.fine_gold, other)
-    }
   } else {
-    own_fineness_fits(job, lots, start)
-    purer_scrap_is_last(job, lots, start)
-    prove every other: Mix { not would_do(job, other) } by {
-      falls_short_too(job, lots, end, fineness_at(job, lots, start), other)
-    }
+    own_fineness_fits(job, lots, end - job.melt_steps())
+    purer_scrap_is_last(job, lots, end - job.melt_steps())
   }
+}
+
+proof fn pure_scrap_is_above(job: Job, lots: [Lot], level: Int) {
+  claim gold_above(job, lots, level) >= pure_steps(job, lots) * (job.target - level)
+
+  if lots.size > 0 { pure_scrap_is_above(job, lots[..lots.size - 1], level) }
+}
+
+// A heavier mix only spreads the gold above the level more thinly.
+proof fn is_no_richer(job: Job, lots: [Lot], level: Int, gold: Int, other: Mix) {
+  spec size = job.melt_steps()
+
+  require is_permutation(lots, job.scrap), is_on_hand(job, other), is_heavy_enough(job, other)
+  require level >= job.fine_gold, gold == level * size + gold_above(job, lots, level)
+  require gold < size * job.target
+
+  claim gold * total_steps(other) >= total_gold(job, other) * size
+  claim not is_pure_enough(job, other)
+
+  above = gold_above(job, lots, level)
+  steps = total_steps(other)
+  mix_is_bounded(job, lots, other, level)
+  prove above >= 0 and steps >= size and level < job.target
+  prove total_gold(job, other) <= level * steps + above
+  prove total_gold(job, other) * size <= (level * steps + above) * size
+  prove above * size <= above * steps
+}
+
+proof fn nothing_beats_the_richest(job: Job, lots: [Lot], end: Int) {
+  spec size = job.melt_steps()
+
+  require is_permutation(lots, job.scrap), is_poorest_first(lots)
+  require end == steps_of(job, lots) + max(size - purer_steps(job, lots), 0)
+  require gold_at(job, lots, end) < size * job.target
+
+  claim job.fine_gold < job.target and pure_steps(job, job.scrap) < size
+  claim every other: Mix {
+    if is_on_hand(job, other) and is_heavy_enough(job, other) {
+      gold_at(job, lots, end) * total_steps(other) >= total_gold(job, other) * size
+        and not is_pure_enough(job, other)
+    }
+  } by {
+    is_no_richer(job, lots, richest_level(job, lots), gold_at(job, lots, end), other)
+  }
+
+  level = richest_level(job, lots)
+  richest_meets_the_bound(job, lots, end)
+  pure_scrap_is_above(job, lots, level)
+  prove gold_above(job, lots, level) >= 0
+  prove level < job.target
+  prove pure_steps(job, lots) < size
 }
 
 proof fn more_fine_gold_is_needed(job: Job, lots: [Lot], end: Int) {
