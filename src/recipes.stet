@@ -86,14 +86,24 @@ fn Job.steps_in(self, lot: Lot) -> Steps { lot.weight.units / @step.units }
 
 // The gold in a mix, as its steps times their fineness.
 pub fn Job.gold_in(self, mix: Mix) -> i128 {
+  proved require is_the_weight(self, mix)
   claim result == total_gold(self, mix)
 
   var gold = i128(mix.fine_gold) * @fine_gold
-  for portion in mix.scrap { gold += i128(portion.steps) * portion.lot.fineness }
+  for at, portion in mix.scrap {
+    invariant gold <= (mix.fine_gold + mix.scrap[..at].sum(each => each.steps)) * 24_000_000
+
+    gold += i128(portion.steps) * portion.lot.fineness
+  }
+
   gold
 }
 
-fn Job.is_met_by(self, mix: Mix) -> Bool { @gold_in(mix) >= i128(@melt_steps()) * @target }
+fn Job.is_met_by(self, mix: Mix) -> Bool {
+  proved require is_the_weight(self, mix)
+
+  @gold_in(mix) >= i128(@melt_steps()) * @target
+}
 
 // How many steps of a metal that has `available` lie before `position`, counting from its start.
 fn steps_before(position: i128, available: Steps) -> Steps { Int(position.clamp(0, available)) }
@@ -151,6 +161,9 @@ fn Job.pure_scrap_shortage(self) -> Shortage {
 }
 
 pub fn plan(job: Job) -> Mix {
+  claim never panics
+  claim terminates
+
   claim if succeeds { is_pure_enough(job, result) }
   claim if succeeds { is_on_hand(job, result) }
   claim if succeeds { is_the_weight(job, result) }

@@ -1,9 +1,11 @@
 // Words a recipe, or the reason that there's none, for the goldsmith.
 import unicode
 import ./measures { Fineness, Millionths, karat_text, per_thousand_text, weight_text }
-import ./recipes { Job, Mix, Steps, Unreachable }
+import ./recipes { Job, Mix, Steps, Unreachable, is_the_weight }
 
 pub fn recipe(job: Job, mix: Mix) -> Text {
+  proved require is_the_weight(job, mix)
+
   var rows: List<List<Text>> = [["Ingredient", "Karat", "Fineness", "On hand", "Weigh out"]]
   for portion in reverse mix.scrap {
     on_hand = weight_text(portion.lot.weight, job.step)
@@ -19,6 +21,8 @@ pub fn recipe(job: Job, mix: Mix) -> Text {
 
 // Fine gold never runs out, so a refusal always means that it's below the target.
 pub fn refusal(job: Job, why: Unreachable) -> Text {
+  proved require is_the_weight(job, why.richest)
+
   wanted = "{weight_text(job.weight, job.step)} of {karat_text(job.target)}"
   scrap = match why.pure_scrap {
     :too_little => "too little of the scrap is pure enough"
@@ -44,6 +48,8 @@ fn weight_summary(job: Job) -> Text {
 }
 
 fn purity_summary(job: Job, mix: Mix) -> Text {
+  proved require is_the_weight(job, mix)
+
   shown = purity_text(job, mix)
   if job.gold_in(mix) == i128(job.melt_steps()) * job.target {
     return "{shown}, exactly the target"
@@ -55,13 +61,21 @@ fn purity_summary(job: Job, mix: Mix) -> Text {
 }
 
 fn purity_text(job: Job, mix: Mix) -> Text {
+  proved require is_the_weight(job, mix)
+
   "{karat_text(shown_fineness(job, mix))} ({per_thousand_text(fineness_of(job, mix))} fine)"
 }
 
 // This rounds down.
-fn fineness_of(job: Job, mix: Mix) -> Fineness { Int(job.gold_in(mix) / job.melt_steps()) }
+fn fineness_of(job: Job, mix: Mix) -> Fineness {
+  proved require is_the_weight(job, mix)
+
+  Int(job.gold_in(mix) / job.melt_steps())
+}
 
 fn shown_fineness(job: Job, mix: Mix) -> Fineness {
+  proved require is_the_weight(job, mix)
+
   fineness = fineness_of(job, mix)
   fineness - fineness % last_place(job)
 }
