@@ -1,5 +1,8 @@
 // Weights and finenesses, and how they're written. Both are exact: text that would have to be
 // rounded to fit is refused.
+import decimal
+
+part proofs/measures
 
 pub type Millionths = Decimal(6)
 
@@ -43,24 +46,62 @@ pub fn read_fineness(text: Str) -> Fineness? {
   if parts > 100 { from_parts_per_million(parts.units) } else { none }
 }
 
+// What a printed number such as "12.50" says, in millionths. It has to be plain digits, with or
+// without a point.
+pub spec fn millionths_in(text: [u8]) -> Int? {
+  (whole, after_point) = text.cut('.')
+  fraction = after_point else []
+  if whole.is_empty() or fraction.size > 6 { return none }
+  if not (whole.all(c => c.is_digit()) and fraction.all(c => c.is_digit())) { return none }
+  value_of_digits(whole, 10) * 1_000_000 + value_of_digits(fraction, 10) * pow10(6 - fraction.size)
+}
+
+// What a printed karat such as "14.04k" says, in millionths of a karat.
+pub spec fn karats_in(text: [u8]) -> Int? {
+  if text.last() == 'k' { millionths_in(text[..text.size - 1]) } else { none }
+}
+
+type Places = Int where 0 <= it <= 6
+
 // The decimal places that it takes to write a number in full.
-pub fn places_in(number: Millionths) -> Int {
-  (_, fraction) = number.text().without_trailing_zeros().cut('.')
-  fraction?.size else 0
+pub fn places_in(number: Millionths) -> Places {
+  claim number.units % pow10(6 - result) == 0
+
+  var places: Places = 0
+  while number.units % 10.pow(6 - places) != 0 { places += 1 }
+  places
+}
+
+// Writes a number in full, with at least `min_places` decimal places.
+fn number_text(number: Millionths, min_places: Places = 0) -> Text {
+  claim if number >= 0 { millionths_in(result.bytes) == number.units }
+
+  places = max(places_in(number), min_places)
+  digits = number.units / 10.pow(6 - places)
+  proof if number >= 0 {
+    fixed_point_reads_back(number.units, places_in(number), places)
+  }
+
+  decimal.text(digits, places)
 }
 
 // Writes a weight in full, with at least as many places as the scale shows.
 pub fn weight_text(weight: Millionths, step: PositiveWeight) -> Text {
-  text = weight.text()
-  places = max(places_in(weight), places_in(step))
-  text[..text.size - (6 - places)].trim_suffix(".")
+  claim if weight >= 0 { millionths_in(result.bytes) == weight.units }
+
+  number_text(weight, places_in(step))
 }
 
 pub fn karat_text(fineness: Fineness) -> Text {
-  "{Millionths.units(fineness).text().without_trailing_zeros()}k"
+  claim karats_in(result.bytes) == fineness
+
+  "{number_text(Millionths.units(fineness))}k"
 }
 
-// Rounds down, so that a metal never looks purer than it is.
+// Rounds down to thousandths, so that a metal never looks purer than it is.
 pub fn per_thousand_text(fineness: Fineness) -> Text {
-  PerThousand.units(fineness / 24).text().without_trailing_zeros()
+  claim millionths_in(result.bytes) is some(parts)
+    and parts * 24 <= fineness * 1000 < (parts + 1000) * 24
+
+  number_text(Millionths.units(fineness / 24 * 1000))
 }
