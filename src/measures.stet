@@ -61,6 +61,12 @@ pub spec fn karats_in(text: [u8]) -> Int? {
   if text.last() == 'k' { millionths_in(text[..text.size - 1]) } else { none }
 }
 
+// The text gives a fineness in parts per thousand. It's never too high, and less than 0.001 too
+// low.
+pub spec fn is_per_thousand_of(text: [u8], fineness: Int) -> Bool {
+  millionths_in(text) is some(parts) and parts * 24 <= fineness * 1000 < (parts + 1000) * 24
+}
+
 type Places = Int where 0 <= it <= 6
 
 // The decimal places that it takes to write a number in full.
@@ -100,8 +106,7 @@ pub fn karat_text(fineness: Fineness) -> Text {
 
 // Rounds down to thousandths, so that a metal never looks purer than it is.
 pub fn per_thousand_text(fineness: Fineness) -> Text {
-  claim millionths_in(result.bytes) is some(parts)
-    and parts * 24 <= fineness * 1000 < (parts + 1000) * 24
+  claim is_per_thousand_of(result.bytes, fineness)
 
   number_text(Millionths.units(fineness / 24 * 1000))
 }

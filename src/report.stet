@@ -1,21 +1,44 @@
 // Words a recipe, or the reason that there's none, for the goldsmith.
 import unicode
-import ./measures { Fineness, Millionths, karat_text, per_thousand_text, weight_text }
-import ./recipes { Job, Mix, Steps, Unreachable, is_the_weight }
+import ./measures {
+  Fineness, Millionths, is_per_thousand_of, karat_text, karats_in, millionths_in, per_thousand_text,
+  weight_text,
+}
+import ./recipes {
+  Job, Mix, Portion, Steps, Unreachable, is_on_hand, is_pure_enough, is_the_weight, total_gold,
+  total_steps,
+}
+
+// One line of the table, as it's printed.
+data Row { name: Text, karat: Text, fineness: Text, on_hand: Text, amount: Text }
+
+// What a goldsmith reads from the table. A cell that isn't a number counts as -1.
+spec fn amount_in(row: Row) -> Int { millionths_in(row.amount.bytes) else -1 }
+spec fn karat_in(row: Row) -> Int { karats_in(row.karat.bytes) else -1 }
+spec fn weight_in(rows: [Row]) -> Int { rows.sum(row => amount_in(row)) }
+spec fn gold_in(rows: [Row]) -> Int { rows.sum(row => amount_in(row) * karat_in(row)) }
+
+spec fn shows(job: Job, row: Row, fineness: Int, steps: Int) -> Bool {
+  karat_in(row) == fineness
+    and is_per_thousand_of(row.fineness.bytes, fineness)
+    and amount_in(row) == steps * job.step.units
+}
+
+spec fn shows_scrap(job: Job, row: Row, portion: Portion) -> Bool {
+  row.name == "Scrap"
+    and shows(job, row, portion.lot.fineness, portion.steps)
+    and millionths_in(row.on_hand.bytes) == portion.lot.weight.units
+}
 
 pub fn recipe(job: Job, mix: Mix) -> Text {
-  proved require is_the_weight(job, mix)
+  proved require is_the_weight(job, mix), is_pure_enough(job, mix), is_on_hand(job, mix)
 
-  var rows: List<List<Text>> = [["Ingredient", "Karat", "Fineness", "On hand", "Weigh out"]]
-  for portion in reverse mix.scrap {
-    on_hand = weight_text(portion.lot.weight, job.step)
-    rows.push(row(job, "Scrap", portion.lot.fineness, on_hand, portion.steps))
+  var cells: List<List<Text>> = [["Ingredient", "Karat", "Fineness", "On hand", "Weigh out"]]
+  for row in take rows(job, mix) {
+    cells.push([row.name, row.karat, row.fineness, row.on_hand, row.amount])
   }
 
-  rows.push(row(job, "Fine gold", job.fine_gold, "", mix.fine_gold))
-  rows.push(row(job, "Master alloy", 0, "", mix.master_alloy))
-
-  ingredients = unicode.format_table(rows, [:left, :right, :right, :right, :right])
+  ingredients = unicode.format_table(cells, [:left, :right, :right, :right, :right])
   "{ingredients}\nWeight: {weight_summary(job)}\nPurity: {purity_summary(job, mix)}\n"
 }
 
@@ -33,9 +56,54 @@ pub fn refusal(job: Job, why: Unreachable) -> Text {
   "can't make {wanted}: {reason}. The richest mix is {purity_text(job, why.richest)}."
 }
 
-fn row(job: Job, name: Str, fineness: Fineness, on_hand: Str, steps: Steps) -> List<Text> {
-  amount = weight_text(weight_of(job, steps), job.step)
-  [name, karat_text(fineness), per_thousand_text(fineness), on_hand, amount]
+fn rows(job: Job, mix: Mix) -> List<Row> {
+  spec lots = mix.scrap.size
+
+  proved require is_the_weight(job, mix), is_pure_enough(job, mix), is_on_hand(job, mix)
+
+  // The table is the mix, with the richest scrap first.
+  claim result.size == lots + 2
+  claim every i in 0..lots { shows_scrap(job, result[i], mix.scrap[lots - 1 - i]) }
+  claim result[lots].name == "Fine gold" and shows(job, result[lots], job.fine_gold, mix.fine_gold)
+  claim result[lots + 1].name == "Master alloy"
+    and shows(job, result[lots + 1], 0, mix.master_alloy)
+
+  // The rules hold for a goldsmith who has only the table to go by.
+  claim gold_in(result) >= weight_in(result) * job.target
+  claim job.weight.units <= weight_in(result) < job.weight.units + job.step.units
+  claim weight_in(result) == job.melt_steps() * job.step.units
+  claim every row in result { amount_in(row) >= 0 and amount_in(row) % job.step.units == 0 }
+  claim every row in result[..lots] { amount_in(row) <= (millionths_in(row.on_hand.bytes) else -1) }
+
+  var listed = List<Row>()
+  for at, portion in reverse mix.scrap {
+    invariant listed.size == lots - at
+    invariant every i in 0..listed.size { shows_scrap(job, listed[i], mix.scrap[lots - 1 - i]) }
+    invariant weight_in(listed) == mix.scrap[at..].sum(each => each.steps) * job.step.units
+    invariant gold_in(listed)
+      == mix.scrap[at..].sum(each => each.steps * each.lot.fineness) * job.step.units
+
+    on_hand = weight_text(portion.lot.weight, job.step)
+    listed.push(row_for(job, "Scrap", portion.lot.fineness, on_hand, portion.steps))
+  }
+
+  listed.push(row_for(job, "Fine gold", job.fine_gold, "", mix.fine_gold))
+  listed.push(row_for(job, "Master alloy", 0, "", mix.master_alloy))
+  prove weight_in(listed) == total_steps(mix) * job.step.units
+  prove gold_in(listed) == total_gold(job, mix) * job.step.units
+  listed
+}
+
+fn row_for(job: Job, name: Str, fineness: Fineness, on_hand: Str, steps: Steps) -> Row {
+  claim result.name == name and result.on_hand == on_hand and shows(job, result, fineness, steps)
+
+  Row {
+    name,
+    karat: karat_text(fineness),
+    fineness: per_thousand_text(fineness),
+    on_hand,
+    amount: weight_text(weight_of(job, steps), job.step),
+  }
 }
 
 fn weight_of(job: Job, steps: Steps) -> Millionths { Millionths.units(steps * job.step.units) }
