@@ -25,10 +25,38 @@ fn from_parts_per_million(parts: Int) -> Fineness? {
   if 0 <= parts <= 1_000_000 { parts * 24 } else { none }
 }
 
-pub fn read_weight(text: Str) -> Weight? { Weight.of(try Millionths.read(text)) }
+// What typed text stands for. These rest on std's exact reading of a decimal number, in millionths.
+pub spec fn means_weight(text: Str, weight: Weight) -> Bool {
+  decimal.read(text, 6) == weight.units
+}
+
+spec fn has_karat_sign(text: Str) -> Bool { text.ends_with("k") or text.ends_with("K") }
+
+pub spec fn means_karat(text: Str, fineness: Int) -> Bool {
+  decimal.read(if has_karat_sign(text) { text[..text.size - 1] } else { text }, 6) == fineness
+}
+
+pub spec fn means_fineness(text: Str, fineness: Int) -> Bool {
+  if has_karat_sign(text) { return means_karat(text, fineness) }
+  if text.strip_suffix("%") is some(number) {
+    return decimal.read(number, 6) is some(percent) and percent * 24 == fineness * 100
+  }
+
+  number = decimal.read(text, 6) else return false
+  if number <= 1_000_000 { return number * 24 == fineness }
+  number > 100_000_000 and number * 24 == fineness * 1000
+}
+
+pub fn read_weight(text: Str) -> Weight? {
+  claim every weight: Weight { (result == weight) == means_weight(text, weight) }
+
+  Weight.of(try Millionths.read(text))
+}
 
 // Reads "18" or "18k".
 pub fn read_karat(text: Str) -> Fineness? {
+  claim every fineness: Fineness { (result == fineness) == means_karat(text, fineness) }
+
   number = text.strip_suffix("k") else text.strip_suffix("K") else text
   Fineness.of((try Millionths.read(number)).units)
 }
@@ -36,11 +64,20 @@ pub fn read_karat(text: Str) -> Fineness? {
 // Reads "14k", "58.5%", "585" or "0.585". A bare number above 1 and up to 100 is refused, since 18
 // could be karats, percent or parts per thousand, and a wrong guess would spoil the melt.
 pub fn read_fineness(text: Str) -> Fineness? {
+  claim if result is some(fineness) { means_fineness(text, fineness) }
+
+  // Any whole number of millionths of the metal is accepted.
+  claim every fineness: Fineness {
+    if means_fineness(text, fineness) and fineness % 24 == 0 { result == fineness }
+  }
+
   if text.ends_with("k") or text.ends_with("K") { return read_karat(text) }
   if text.strip_suffix("%") is some(number) {
+    proof places_agree(number)
     return from_parts_per_million((try Percent.read(number)).units)
   }
 
+  proof places_agree(text)
   if Share.read(text) is some(share) and share <= 1 { return from_parts_per_million(share.units) }
   parts = try PerThousand.read(text)
   if parts > 100 { from_parts_per_million(parts.units) } else { none }

@@ -1,6 +1,6 @@
 // The command line, and how it becomes a job. Every number's range is checked here.
 import cli
-import ./measures { Fineness, PositiveWeight }
+import ./measures { Fineness, PositiveWeight, means_fineness, means_karat, means_weight }
 import ./recipes { Job, Lot, Target }
 
 // Works out how much scrap, fine gold and master alloy to melt for a weight and a karat.
@@ -37,7 +37,25 @@ pub fn Invalid.message(self) -> Text {
   "{@option}: expected {@expected.description}, but got \"{@given}\""
 }
 
+spec fn means_lot(text: Str, lot: Lot) -> Bool {
+  text.cut('@') is (weight, some(fineness))
+    and means_weight(weight, lot.weight)
+    and means_fineness(fineness, lot.fineness)
+}
+
+// Every number in the job is exactly the one that was typed for it.
+pub spec fn means_job(given: Options, job: Job) -> Bool {
+  means_weight(given.weight, job.weight)
+    and means_karat(given.karat, job.target)
+    and means_weight(given.step, job.step)
+    and means_fineness(given.fine_gold, job.fine_gold)
+    and given.scrap.size == job.scrap.size
+    and every i in 0..job.scrap.size { means_lot(given.scrap[i], job.scrap[i]) }
+}
+
 pub fn Options.job(self) -> Job {
+  claim if succeeds { means_job(self, result) }
+
   Job {
     weight: positive_weight("--weight", @weight),
     target: target(@karat),
@@ -64,6 +82,8 @@ fn fineness(option: Str, given: Str) -> Fineness {
 }
 
 fn lot(given: Str) -> Lot {
+  claim if succeeds { means_lot(given, result) }
+
   (weight_text, some(fineness_text)) = given.cut('@')
     else fail Invalid { option: "--scrap", given, expected: :lot }
   option = "--scrap {given}"
