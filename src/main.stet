@@ -2,7 +2,7 @@
 import cli
 import io
 import system
-import ./options { Options }
+import ./options { Options, means_job }
 import ./recipes
 import ./report
 
@@ -16,6 +16,21 @@ fn report_error(exit_code: u8, message: Str) -> u8 {
 }
 
 fn main() -> u8 {
+  // The job that's planned is the one that was typed, and the answer is that plan's.
+  claim before recipes.plan(job) {
+    any cli.read<Options>(_, _, _, _, _) returned given { means_job(given, job) }
+  }
+
+  claim before report.recipe(job, mix) { recipes.plan(job) returned mix }
+  claim before report.refusal(job, why) { recipes.plan(job) failed why }
+
+  // A recipe is printed whole and by itself, or else the exit code says that it was lost.
+  claim every recipes.plan(job) returned mix {
+    result == 3 or result == 0 and io.printed() == report.recipe(job, mix).bytes
+  }
+
+  claim if recipes.plan failed _ { result == 1 and io.printed() == "".bytes }
+
   given = cli.read<Options>("melt", reject_repeats: true) catch e { return cli.report(e) }
   job = given.job() catch e { return report_error(invalid_option, e.message()) }
   mix = recipes.plan(job) catch e { return report_error(out_of_reach, report.refusal(job, e)) }
