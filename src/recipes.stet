@@ -124,8 +124,6 @@ fn Job.mix_at(self, lots: [Lot], end: i128) -> Mix {
     invariant lot_start == steps_of(self, lots[..at]) and lot_start >= 0
     invariant scrap.sum(portion => portion.steps * portion.lot.fineness)
       == gold_before(self, lots[..at], end) - gold_before(self, lots[..at], end - size)
-    invariant scrap.size == at
-    invariant if end <= size { takes_all_before(self, lots, end, scrap) }
 
     available = @steps_in(lot)
     skipped = steps_before(end - size - lot_start, available)

@@ -61,7 +61,7 @@ fn rows(job: Job, mix: Mix) -> List<Row> {
 
   proved require is_the_weight(job, mix), is_pure_enough(job, mix), is_on_hand(job, mix)
 
-  // The table is the mix, with the richest scrap first.
+  // The table is the mix, with its scrap in reverse.
   claim result.size == lots + 2
   claim every i in 0..lots { shows_scrap(job, result[i], mix.scrap[lots - 1 - i]) }
   claim result[lots].name == "Fine gold" and shows(job, result[lots], job.fine_gold, mix.fine_gold)

@@ -122,7 +122,6 @@ proof fn fine_gold_fits(job: Job, lots: [Lot]) {
   no_gold_past_the_scrap(job, rest, steps_of(job, lots))
   if last.fineness <= job.fine_gold {
     nothing_above(job, lots, job.fine_gold)
-    prove purer_steps(job, lots) == 0
   } else {
     fine_gold_fits(job, rest)
   }
@@ -204,7 +203,6 @@ proof fn richest_meets_the_bound(job: Job, lots: [Lot], end: Int) {
   claim gold_at(job, lots, end) == level * job.melt_steps() + gold_above(job, lots, level)
 
   no_gold_past_the_scrap(job, lots, end)
-  no_gold_past_the_scrap(job, lots, steps_of(job, lots))
   prove gold_at(job, lots, end)
     == gold_from(job, lots, end - job.melt_steps()) + (end - steps_of(job, lots)) * job.fine_gold
   if purer_steps(job, lots) < job.melt_steps() {
@@ -236,9 +234,7 @@ proof fn is_no_richer(job: Job, lots: [Lot], level: Int, gold: Int, other: Mix) 
   steps = total_steps(other)
   mix_is_bounded(job, lots, other, level)
   prove above >= 0 and steps >= size and level < job.target
-  prove total_gold(job, other) <= level * steps + above
   prove total_gold(job, other) * size <= (level * steps + above) * size
-  prove above * size <= above * steps
 }
 
 proof fn nothing_beats_the_richest(job: Job, lots: [Lot], end: Int) {
@@ -261,9 +257,7 @@ proof fn nothing_beats_the_richest(job: Job, lots: [Lot], end: Int) {
   level = richest_level(job, lots)
   richest_meets_the_bound(job, lots, end)
   pure_scrap_is_above(job, lots, level)
-  prove gold_above(job, lots, level) >= 0
   prove level < job.target
-  prove pure_steps(job, lots) < size
 }
 
 proof fn more_fine_gold_is_needed(job: Job, lots: [Lot], end: Int) {
