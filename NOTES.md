@@ -13,9 +13,12 @@
 2. Every amount is one that my scale can read.
 3. I'm never told to melt more of a lot of scrap than I have.
 4. I get at least the weight that I asked for, and less than one scale step more.
-5. I'm refused only when no weighable mix of my materials would do, and I'm told why.
+5. I'm refused only when no weighable mix of my materials would do, and I'm told the true reason.
 6. My gold isn't wasted: no recipe would need less fine gold, and the gold beyond my karat weighs
    less than one scale step.
+7. Scrap comes first. I'm told to add master alloy while I have scrap left only if that scrap is
+   richer than my karat, and more of it would put more gold in the melt.
+8. The Weight and Purity lines describe the amounts above them, and never overstate the purity.
 
 ## Other rules
 - A lot of scrap can be cut to any weight. What's left of it below a whole step is never used.
@@ -23,3 +26,6 @@
   after the other, and the user doesn't choose which goes first.
 - A mix's karat is shown to thousandths, or to as many places as the target has.
 - An option other than `--scrap` that's given twice is refused.
+- The richest mix that a refusal names is of the weight that was asked for. A lighter one may be
+  richer, and may even reach the karat.
+- A number may have a plus sign or an exponent, as in `1.5e3`.

@@ -30,17 +30,46 @@ Build it with `stet build -o out/melt`, and give it one `--scrap WEIGHT@FINENESS
 It exits with 1 if the target can't be reached, 2 for a wrong option, and 3 if output was lost.
 
 ## What's proved
-For any target, scale and scrap, the amounts are worked out as whole numbers of scale steps, and:
-- Recomputed exactly from those amounts, the mix is at or above the target karat.
-- No lot is drawn on twice, or for more than it weighs.
+These hold for any target, scale and scrap.
+
+**What you type.** Each weight, karat and fineness is taken at exactly its value, for the option that
+you gave it to, and no lot is dropped. The recipe that's printed is the one for those numbers.
+
+**The recipe,** recomputed exactly from the text in the table's Karat and Weigh out cells:
+- The mix is at or above the target karat.
+- Every amount is a whole number of scale steps.
+- Each lot is listed once, as you gave it, and isn't drawn on for more than it weighs.
 - The total is at least the target weight, and less than one step more.
 - The gold beyond what the karat needs weighs less than one step.
 - No weighable mix that's heavy and pure enough has less fine gold.
-- A target is refused only if no weighable mix reaches it, even a heavier one.
+- If master alloy goes in while a step of scrap is left, that scrap is richer than the target, and
+  no fine gold goes in. Any mix with more scrap would have more gold in it.
+
+**The lines under the table.** The Weight line gives the total and its excess exactly. The Purity
+line's karat and excess are never too high, and are less than 0.001k too low. Each line says
+"exactly the target" only when that's so. No figure in parts per thousand is too high.
+
+**A refusal:**
+- A target is refused only if no weighable mix reaches it, even a heavier one. The command then
+  exits with 1 and prints no recipe.
+- The fine gold is then below the target, and the weighable scrap that's pure enough weighs less
+  than you asked for. It's found to be missing only if there isn't one step of it, and else short.
+- The richest mix is on hand, and no weighable mix of your weight or more is richer. Its karat is
+  never shown too high, or as reaching the target.
+
+**Working out the amounts** always ends, with a recipe or a refusal, and never overflows.
+
+The proofs take Stet's reading of a decimal number as right.
 
 ## What's only tested
-- Reading the numbers that you type, and printing the amounts, the excess and a refusal's reason.
-  One test runs the command on generated jobs, and recomputes each mix from what was printed.
-- Which lots are chosen, and that scrap goes in ahead of master alloy.
-- That it finishes with an answer, up to the largest weights and with 20,000 lots. Overflow is
-  checked at run time, and would stop the program rather than give a wrong recipe.
+- Splitting the command line into options, that it's accepted when they're all valid, and the
+  message for a wrong one.
+- Putting the table's cells under the right headings and in order of fineness, lining them up,
+  joining the table to the lines under it, and how many places a number is shown to.
+- Putting a refusal's reason and figures into its sentence.
+- That the lots nearest the target are drawn on first.
+- That reading and printing finish, up to the largest weights and with 20,000 lots. Overflow there
+  is checked at run time, and would stop the program rather than give a wrong recipe.
+
+Three tests run the command on generated jobs, to any decimal place and in every spelling of a
+fineness. They check every word and figure of the answer from what was typed and printed alone.
