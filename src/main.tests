@@ -35,6 +35,19 @@ test "a target that's out of reach exits with 1, and prints no recipe" with scen
   })
 }
 
+test "a refusal blames the scale when there's enough pure scrap" with scenarios {
+  reason = "the scrap that's pure enough falls short when it's weighed in whole scale steps"
+  with_tool(() => {
+    ounce = "-w 31.1035 -k 24 --step 0.01 -f 999.9"
+    expect run_command("{ounce} -s 31.1035@24k").stderr.contains(reason)
+    expect run_command("{ounce} -s 15.559@24k -s 15.559@24k").stderr.contains(reason)
+
+    // Here there's really too little, and poorer scrap doesn't count.
+    expect run_command("{ounce} -s 31.103499@24k -s 5@22k").stderr
+      .contains("too little of the scrap is pure enough")
+  })
+}
+
 fn expect_invalid(arguments: Str, message_start: Str) {
   run = run_command(arguments)
   expect run.exit_code == 2 and run.stdout == ""
