@@ -78,6 +78,11 @@ pub spec fn pure_steps(job: Job, lots: [Lot]) -> Int {
   lots.sum(lot => if lot.fineness >= job.target { lot.weight.units / job.step.units } else { 0 })
 }
 
+// All the scrap that's at or above the target, weighable or not, in millionths.
+pub spec fn pure_weight(job: Job, lots: [Lot]) -> Int {
+  lots.sum(lot => if lot.fineness >= job.target { lot.weight.units } else { 0 })
+}
+
 // The steps in the melt. A weight that falls between two steps is rounded up.
 pub fn Job.melt_steps(self) -> Steps { @weight.units.ceil_div(@step.units) }
 

@@ -5,8 +5,8 @@ import ./measures {
   weight_text,
 }
 import ./recipes {
-  Job, Mix, Portion, Steps, Unreachable, is_on_hand, is_pure_enough, is_the_weight, total_gold,
-  total_steps,
+  Job, Mix, Portion, Steps, Unreachable, is_on_hand, is_pure_enough, is_the_weight, pure_steps,
+  pure_weight, total_gold, total_steps,
 }
 
 // One line of the table, as it's printed.
@@ -45,15 +45,32 @@ pub fn recipe(job: Job, mix: Mix) -> Text {
 // Fine gold never runs out, so a refusal always means that it's below the target.
 pub fn refusal(job: Job, why: Unreachable) -> Text {
   proved require is_the_weight(job, why.richest)
+  proved require pure_steps(job, job.scrap) * job.step.units < job.weight.units
+  proved require (why.pure_scrap == :missing) == (pure_steps(job, job.scrap) == 0)
 
   wanted = "{weight_text(job.weight, job.step)} of {karat_text(job.target)}"
-  scrap = match why.pure_scrap {
+  reason = "the fine gold is only {karat_text(job.fine_gold)}, and {scrap_reason(job, why)}"
+  "can't make {wanted}: {reason}. The richest mix is {purity_text(job, why.richest)}."
+}
+
+// What a goldsmith takes each statement about the scrap to mean. Other words count as false.
+spec fn is_true_of_scrap(job: Job, words: Str) -> Bool {
+  match words {
+    "no weighable scrap is pure enough" => pure_steps(job, job.scrap) == 0
+    "too little of the scrap is pure enough" => 0 < pure_weight(job, job.scrap) < job.weight.units
+    else => false
+  }
+}
+
+fn scrap_reason(job: Job, why: Unreachable) -> Text {
+  proved require pure_steps(job, job.scrap) * job.step.units < job.weight.units
+  proved require (why.pure_scrap == :missing) == (pure_steps(job, job.scrap) == 0)
+  claim is_true_of_scrap(job, result)
+
+  match why.pure_scrap {
     :too_little => "too little of the scrap is pure enough"
     :missing => "no weighable scrap is pure enough"
   }
-
-  reason = "the fine gold is only {karat_text(job.fine_gold)}, and {scrap}"
-  "can't make {wanted}: {reason}. The richest mix is {purity_text(job, why.richest)}."
 }
 
 fn rows(job: Job, mix: Mix) -> List<Row> {
