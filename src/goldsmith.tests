@@ -93,11 +93,23 @@ pub fn Order.check(self, run: CommandResult) {
 
 fn Order.refusal(self, richest: [Metal]) -> Text {
   expect @fine_gold < @karat
-  has_pure_scrap = @scrap.any(lot => lot.weight >= @step and lot.fineness >= @karat)
-  which = if has_pure_scrap { "too little of the" } else { "no weighable" }
   "melt: can't make {@on_scale(@weight)} of {karats(@karat)}: "
-    + "the fine gold is only {karats(@fine_gold)}, and {which} scrap is pure enough. "
+    + "the fine gold is only {karats(@fine_gold)}, and {@scrap_reason()}. "
     + "The richest mix is {@purity(richest)}.\n"
+}
+
+fn Order.scrap_reason(self) -> Text {
+  var on_hand: i128 = 0, weighable: i128 = 0
+  for lot in @scrap {
+    if lot.fineness < @karat { continue }
+    on_hand += lot.weight
+    weighable += @weighable(lot)
+  }
+
+  expect weighable < @weight
+  if weighable == 0 { return "no weighable scrap is pure enough" }
+  if on_hand < @weight { return "too little of the scrap is pure enough" }
+  "the scrap that's pure enough falls short when it's weighed in whole scale steps"
 }
 
 // Returns what the table says to weigh out.

@@ -28,10 +28,7 @@ pub data Portion { lot: Lot, steps: Steps }
 pub data Mix { master_alloy: Steps, scrap: List<Portion>, fine_gold: Steps }
 
 // Even the richest mix of the job's weight is below its target.
-pub data Unreachable { richest: Mix, pure_scrap: Shortage }
-
-// How the weighable scrap that's at or above the target falls short.
-pub type Shortage = missing | too_little
+pub data Unreachable { richest: Mix }
 
 // The terms that the claims use. They share no arithmetic with the code.
 pub spec fn scrap_steps(mix: Mix) -> Int { mix.scrap.sum(portion => portion.steps) }
@@ -158,11 +155,6 @@ fn Job.richest_end(self, lots: [Lot]) -> i128 {
   all_scrap + max(@melt_steps() - purer_scrap, 0)
 }
 
-fn Job.pure_scrap_shortage(self) -> Shortage {
-  has_some = @scrap.any(lot => @steps_in(lot) > 0 and lot.fineness >= @target)
-  if has_some { :too_little } else { :missing }
-}
-
 pub fn plan(job: Job) -> Mix {
   claim never panics
   claim terminates
@@ -182,11 +174,11 @@ pub fn plan(job: Job) -> Mix {
   }
 
   // The mix that a refusal names could be made, and none that's heavy enough is richer.
-  claim if fails Unreachable { richest, .. } {
+  claim if fails Unreachable { richest } {
     is_on_hand(job, richest) and is_the_weight(job, richest) and not is_pure_enough(job, richest)
   }
 
-  claim if fails Unreachable { richest, .. } {
+  claim if fails Unreachable { richest } {
     every other: Mix {
       if is_on_hand(job, other) and is_heavy_enough(job, other) {
         is_as_rich_as(job, richest, other)
@@ -198,10 +190,6 @@ pub fn plan(job: Job) -> Mix {
   claim if fails { job.fine_gold < job.target }
   claim if fails {
     pure_steps(job, job.scrap) * job.step.units < job.weight.units
-  }
-
-  claim if fails Unreachable { pure_scrap, .. } {
-    (pure_scrap == :missing) == (pure_steps(job, job.scrap) == 0)
   }
 
   // No mix that would do has less fine gold.
@@ -235,7 +223,7 @@ pub fn plan(job: Job) -> Mix {
   richest = job.mix_at(lots, rich_enough)
   if not job.is_met_by(richest) {
     proof nothing_beats_the_richest(job, lots, rich_enough)
-    fail Unreachable { richest, pure_scrap: job.pure_scrap_shortage() }
+    fail Unreachable { richest }
   }
 
   while rich_enough - too_poor > 1 {

@@ -46,10 +46,9 @@ pub fn recipe(job: Job, mix: Mix) -> Text {
 pub fn refusal(job: Job, why: Unreachable) -> Text {
   proved require is_the_weight(job, why.richest)
   proved require pure_steps(job, job.scrap) * job.step.units < job.weight.units
-  proved require (why.pure_scrap == :missing) == (pure_steps(job, job.scrap) == 0)
 
   wanted = "{weight_text(job.weight, job.step)} of {karat_text(job.target)}"
-  reason = "the fine gold is only {karat_text(job.fine_gold)}, and {scrap_reason(job, why)}"
+  reason = "the fine gold is only {karat_text(job.fine_gold)}, and {scrap_reason(job)}"
   "can't make {wanted}: {reason}. The richest mix is {purity_text(job, why.richest)}."
 }
 
@@ -58,18 +57,23 @@ spec fn is_true_of_scrap(job: Job, words: Str) -> Bool {
   match words {
     "no weighable scrap is pure enough" => pure_steps(job, job.scrap) == 0
     "too little of the scrap is pure enough" => 0 < pure_weight(job, job.scrap) < job.weight.units
+    "the scrap that's pure enough falls short when it's weighed in whole scale steps" =>
+      pure_steps(job, job.scrap) * job.step.units < job.weight.units <= pure_weight(job, job.scrap)
     else => false
   }
 }
 
-fn scrap_reason(job: Job, why: Unreachable) -> Text {
+fn scrap_reason(job: Job) -> Text {
   proved require pure_steps(job, job.scrap) * job.step.units < job.weight.units
-  proved require (why.pure_scrap == :missing) == (pure_steps(job, job.scrap) == 0)
   claim is_true_of_scrap(job, result)
 
-  match why.pure_scrap {
-    :too_little => "too little of the scrap is pure enough"
-    :missing => "no weighable scrap is pure enough"
+  pure_lots = job.scrap.filter(lot => lot.fineness >= job.target)
+  if pure_lots.all(lot => lot.weight < job.step) {
+    "no weighable scrap is pure enough"
+  } else if pure_lots.sum(lot => i128(lot.weight.units)) < job.weight.units {
+    "too little of the scrap is pure enough"
+  } else {
+    "the scrap that's pure enough falls short when it's weighed in whole scale steps"
   }
 }
 

@@ -55,6 +55,19 @@ test "a refusal says whether scrap that's pure enough is missing or short" {
     == "{start} too little of the scrap is pure enough. The richest mix is 23.999k (999.999 fine)."
 }
 
+test "a refusal adds up more pure scrap than an Int holds" {
+  job = Job {
+    ..ten_of_18k,
+    weight: 1_000_000_000_000,
+    target: 24_000_000,
+    step: 600_000_000_000,
+    scrap: [Lot { weight: 600_000_000_000, fineness: 24_000_000 }]
+      + List.filled(20, Lot { weight: 599_000_000_000, fineness: 24_000_000 }),
+  }
+
+  expect answer(job).contains("falls short when it's weighed in whole scale steps")
+}
+
 test "the karat that's shown is on the same side of the target as the mix" (job: Job) {
   mix = recipes.plan(job) catch e {
     expect shown_fineness(job, e.richest) < job.target
