@@ -48,6 +48,16 @@ test "a refusal blames the scale when there's enough pure scrap" with scenarios 
   })
 }
 
+test "a refusal says what weight its richest mix is for, as a lighter one may be richer"
+    with scenarios {
+  with_tool(() => {
+    materials = "-k 23.9 --step 0.01 -f 995 -s 10@999.9"
+    expect run_command("-w 50 {materials}").exit_code == 0
+    expect run_command("-w 100 {materials}").stderr
+      .ends_with("The richest weighable mix of 100.00 or more is 23.891k (995.49 fine).\n")
+  })
+}
+
 fn expect_invalid(arguments: Str, message_start: Str) {
   run = run_command(arguments)
   expect run.exit_code == 2 and run.stdout == ""
