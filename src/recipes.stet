@@ -70,6 +70,15 @@ pub spec fn is_as_rich_as(job: Job, mix: Mix, other: Mix) -> Bool {
   total_gold(job, mix) * total_steps(other) >= total_gold(job, other) * total_steps(mix)
 }
 
+// No mix that's on hand, and weighs `lightest` millionths or more, is richer than `mix`.
+pub spec fn is_richest_from(job: Job, mix: Mix, lightest: Int) -> Bool {
+  every other: Mix {
+    if is_on_hand(job, other) and total_steps(other) * job.step.units >= lightest {
+      is_as_rich_as(job, mix, other)
+    }
+  }
+}
+
 // The whole steps of scrap that are at or above the target.
 pub spec fn pure_steps(job: Job, lots: [Lot]) -> Int {
   lots.sum(lot => if lot.fineness >= job.target { lot.weight.units / job.step.units } else { 0 })
@@ -178,13 +187,7 @@ pub fn plan(job: Job) -> Mix {
     is_on_hand(job, richest) and is_the_weight(job, richest) and not is_pure_enough(job, richest)
   }
 
-  claim if fails Unreachable { richest } {
-    every other: Mix {
-      if is_on_hand(job, other) and is_heavy_enough(job, other) {
-        is_as_rich_as(job, richest, other)
-      }
-    }
-  }
+  claim if fails Unreachable { richest } { is_richest_from(job, richest, job.weight.units) }
 
   // The reasons for a refusal are true.
   claim if fails { job.fine_gold < job.target }

@@ -5,8 +5,8 @@ import ./measures {
   weight_text,
 }
 import ./recipes {
-  Job, Mix, Portion, Steps, Unreachable, is_on_hand, is_pure_enough, is_the_weight, pure_steps,
-  pure_weight, total_gold, total_steps,
+  Job, Mix, Portion, Steps, Unreachable, is_on_hand, is_pure_enough, is_richest_from, is_the_weight,
+  pure_steps, pure_weight, total_gold, total_steps,
 }
 
 // One line of the table, as it's printed.
@@ -44,12 +44,13 @@ pub fn recipe(job: Job, mix: Mix) -> Text {
 
 // Fine gold never runs out, so a refusal always means that it's below the target.
 pub fn refusal(job: Job, why: Unreachable) -> Text {
-  proved require is_the_weight(job, why.richest)
+  proved require is_the_weight(job, why.richest),
+    is_richest_from(job, why.richest, job.weight.units)
   proved require pure_steps(job, job.scrap) * job.step.units < job.weight.units
 
   wanted = "{weight_text(job.weight, job.step)} of {karat_text(job.target)}"
   reason = "the fine gold is only {karat_text(job.fine_gold)}, and {scrap_reason(job)}"
-  "can't make {wanted}: {reason}. The richest mix is {purity_text(job, why.richest)}."
+  "can't make {wanted}: {reason}. {richest_sentence(job, why.richest)}"
 }
 
 // What a goldsmith takes each statement about the scrap to mean. Other words count as false.
@@ -75,6 +76,20 @@ fn scrap_reason(job: Job) -> Text {
   } else {
     "the scrap that's pure enough falls short when it's weighed in whole scale steps"
   }
+}
+
+fn richest_sentence(job: Job, richest: Mix) -> Text {
+  proved require is_the_weight(job, richest), is_richest_from(job, richest, job.weight.units)
+
+  // A lighter mix may be richer, so the sentence has to name a weight from which it's true.
+  claim any lightest: Text {
+    result == "The richest weighable mix of {lightest} or more is {purity_text(job, richest)}."
+      and millionths_in(lightest.bytes) is some(weight)
+      and weight <= total_steps(richest) * job.step.units
+      and is_richest_from(job, richest, weight)
+  }
+
+  "The richest mix is {purity_text(job, richest)}."
 }
 
 fn rows(job: Job, mix: Mix) -> List<Row> {
