@@ -26,6 +26,4 @@
   after the other, and the user doesn't choose which goes first.
 - A mix's karat is shown to thousandths, or to as many places as the target has.
 - An option other than `--scrap` that's given twice is refused.
-- The richest mix that a refusal names is of the weight that was asked for. A lighter one may be
-  richer, and may even reach the karat.
 - A number may have a plus sign or an exponent, as in `1.5e3`.

@@ -16,7 +16,7 @@ Build it with `stet build -o out/melt`, and give it one `--scrap WEIGHT@FINENESS
     Purity: 18.003k (750.153 fine), which is 0.003k over the target
 
     $ out/melt --weight 10 --karat 24 --step 0.01 --fine-gold 999.9
-    melt: can't make 10.00 of 24k: the fine gold is only 23.9976k, and no weighable scrap is pure enough. The richest mix is 23.997k (999.9 fine).
+    melt: can't make 10.00 of 24k: the fine gold is only 23.9976k, and no weighable scrap is pure enough. The richest weighable mix of 10.00 or more is 23.997k (999.9 fine).
 
 - **Weights** are all in the unit that your scale reads, with up to 6 decimal places, and up to a
   trillion. Nothing is added for loss in the melt.

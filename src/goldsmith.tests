@@ -95,7 +95,7 @@ fn Order.refusal(self, richest: [Metal]) -> Text {
   expect @fine_gold < @karat
   "melt: can't make {@on_scale(@weight)} of {karats(@karat)}: "
     + "the fine gold is only {karats(@fine_gold)}, and {@scrap_reason()}. "
-    + "The richest mix is {@purity(richest)}.\n"
+    + "The richest weighable mix of {@on_scale(@weight)} or more is {@purity(richest)}.\n"
 }
 
 fn Order.scrap_reason(self) -> Text {

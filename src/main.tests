@@ -29,7 +29,7 @@ test "prints a recipe" with scenarios {
 
 test "a target that's out of reach exits with 1, and prints no recipe" with scenarios {
   stderr = "melt: can't make 10.00 of 24k: the fine gold is only 23.9976k, and no weighable scrap "
-    + "is pure enough. The richest mix is 23.997k (999.9 fine).\n"
+    + "is pure enough. The richest weighable mix of 10.00 or more is 23.997k (999.9 fine).\n"
   with_tool(() => {
     expect run_command("-w 10 -k 24 --step 0.01 -f 999.9") == CommandResult { exit_code: 1, stderr }
   })

@@ -89,7 +89,8 @@ fn richest_sentence(job: Job, richest: Mix) -> Text {
       and is_richest_from(job, richest, weight)
   }
 
-  "The richest mix is {purity_text(job, richest)}."
+  wanted = weight_text(job.weight, job.step)
+  "The richest weighable mix of {wanted} or more is {purity_text(job, richest)}."
 }
 
 fn rows(job: Job, mix: Mix) -> List<Row> {

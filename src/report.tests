@@ -49,10 +49,11 @@ test "only an exact purity is called exact" {
 test "a refusal says whether scrap that's pure enough is missing or short" {
   job = Job { ..ten_of_18k, target: 24_000_000 }
   start = "can't make 10.00 of 24k: the fine gold is only 23.9976k, and"
+  richest = "The richest weighable mix of 10.00 or more is"
   expect answer(Job { ..job, scrap: [Lot { weight: 0.009, fineness: 24_000_000 }] })
-    == "{start} no weighable scrap is pure enough. The richest mix is 23.997k (999.9 fine)."
+    == "{start} no weighable scrap is pure enough. {richest} 23.997k (999.9 fine)."
   expect answer(Job { ..job, scrap: [Lot { weight: 9.99, fineness: 24_000_000 }] })
-    == "{start} too little of the scrap is pure enough. The richest mix is 23.999k (999.999 fine)."
+    == "{start} too little of the scrap is pure enough. {richest} 23.999k (999.999 fine)."
 }
 
 test "a refusal adds up more pure scrap than an Int holds" {
