@@ -31,11 +31,17 @@ fn main() -> u8 {
 
   claim if recipes.plan failed _ { result == 1 and io.printed() == "".bytes }
 
+  // Every job that's accepted is planned, and neither failure is reported unless it happened.
+  claim after Options.job(_) returned _ { recipes.plan called }
+  claim if result == 1 { recipes.plan failed _ }
+  claim if result == 3 { io.with_stdout failed _ }
+
   given = cli.read<Options>("melt", reject_repeats: true) catch e { return cli.report(e) }
   job = given.job() catch e { return report_error(invalid_option, e.message()) }
   mix = recipes.plan(job) catch e { return report_error(out_of_reach, report.refusal(job, e)) }
 
-  io.with_stdout(print => print(report.recipe(job, mix))) catch e {
+  recipe = report.recipe(job, mix)
+  io.with_stdout(print => print(recipe)) catch e {
     return report_error(output_lost, "the recipe is incomplete: {e.text()}")
   }
 
