@@ -7,13 +7,21 @@
 - SPEC.md gives a stock only for scrap. Fine gold and master alloy are taken never to run out.
 - A karat is exactly 1/24, so 14k is 583.33… parts per thousand, which is under the 585 hallmark.
   Should a target of 14 mean 585? Today it doesn't, and a goldsmith who needs 585 asks for 14.04.
+- Should a bare `--karat` of 1 or less be refused? Today `--karat 0.750` means 0.75k, though 0.750
+  means 18k for an ingredient. Someone who mixes them up gets a recipe that's nearly all master
+  alloy, with only the Purity line to warn them. The alternative is to ask for `0.75k`.
+- Should a bare fineness of 1 be refused? Today `--scrap 5@1` is pure gold, as the share 1.000 is.
+  If it meant 1k or 1%, the real melt would be under its karat.
+- Should a weight below one scale step be refused? Today it's rounded up like any other, so
+  swapping the two, as in `--weight 0.01 --step 10`, asks for 10 of fine gold and shows the excess.
 
 ## Rules that must always hold
 1. The metal that I weigh out is never below my karat, however slightly.
 2. Every amount is one that my scale can read.
 3. I'm never told to melt more of a lot of scrap than I have.
 4. I get at least the weight that I asked for, and less than one scale step more.
-5. I'm refused only when no weighable mix of my materials would do, and I'm told the true reason.
+5. I'm refused only when no weighable mix of my weight or more would do, and I'm told the true
+   reason.
 6. My gold isn't wasted: no recipe would need less fine gold, and the gold beyond my karat weighs
    less than one scale step.
 7. Scrap comes first. I'm told to add master alloy while I have scrap left only if that scrap is

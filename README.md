@@ -27,13 +27,15 @@ Build it with `stet build -o out/melt`, and give it one `--scrap WEIGHT@FINENESS
   gold and master alloy go in only where the scrap is too poor, too rich or too little.
 - **Any excess** of weight or purity is shown under the recipe. A shown purity is rounded down.
 
-It exits with 1 if the target can't be reached, 2 for a wrong option, and 3 if output was lost.
+It exits with 1 if the target can't be reached, 2 for a wrong option, and 3 if the recipe couldn't
+be written. A closed pipe ends it with 141.
 
 ## What's proved
 These hold for any target, scale and scrap.
 
 **What you type.** Each weight, karat and fineness is taken at exactly its value, for the option that
 you gave it to, and no lot is dropped. The recipe that's printed is the one for those numbers.
+Once they're accepted, you get a recipe or a refusal, unless writing it fails.
 
 **The recipe,** recomputed exactly from the text in the table's Karat and Weigh out cells:
 - The mix is at or above the target karat.
@@ -50,12 +52,13 @@ line's karat and excess are never too high, and are less than 0.001k too low. Ea
 "exactly the target" only when that's so. No figure in parts per thousand is too high.
 
 **A refusal:**
-- A target is refused only if no weighable mix reaches it, even a heavier one. The command then
-  exits with 1 and prints no recipe.
-- The fine gold is then below the target, and the weighable scrap that's pure enough weighs less
-  than you asked for. It's found to be missing only if there isn't one step of it, and else short.
-- The richest mix is on hand, and no weighable mix of your weight or more is richer. Its karat is
-  never shown too high, or as reaching the target.
+- A target is refused only if no weighable mix of your weight or more reaches it. A lighter one may.
+  The command exits with 1 only then, and prints no recipe.
+- The fine gold is then below the target, and what's said of the scrap that's pure enough is true:
+  there isn't one step of it, there's less than you asked for, or there's enough until it's weighed
+  in whole steps.
+- The richest mix is on hand, and no weighable mix of the weight that's named, or more, is richer.
+  Its karat is never shown too high, or as reaching the target.
 
 **Working out the amounts** always ends, with a recipe or a refusal, and never overflows.
 
@@ -66,7 +69,7 @@ The proofs take Stet's reading of a decimal number as right.
   message for a wrong one.
 - Putting the table's cells under the right headings and in order of fineness, lining them up,
   joining the table to the lines under it, and how many places a number is shown to.
-- Putting a refusal's reason and figures into its sentence.
+- Joining a refusal's parts, the target and fine gold that it quotes, and printing it.
 - That the lots nearest the target are drawn on first.
 - That reading and printing finish, up to the largest weights and with 20,000 lots. Overflow there
   is checked at run time, and would stop the program rather than give a wrong recipe.
