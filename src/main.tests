@@ -58,6 +58,22 @@ test "a refusal says what weight its richest mix is for, as a lighter one may be
   })
 }
 
+test "a target may be written as an ingredient's fineness is" with scenarios {
+  stdout = """
+    Ingredient       Karat  Fineness  On hand  Weigh out
+    Fine gold     23.9976k     999.9                7.51
+    Master alloy        0k         0                2.49
+
+    Weight: 10.00, exactly the target
+    Purity: 18.022k (750.924 fine), which is 0.022k over the target
+
+    """
+  target = each("0.750", "750", "75%", "18k", "18", "7.5e-1")
+  with_tool(() => {
+    expect run_command("-w 10 -k {target} --step 0.01 -f 999.9") == CommandResult { stdout }
+  })
+}
+
 fn expect_invalid(arguments: Str, message_start: Str) {
   run = run_command(arguments)
   expect run.exit_code == 2 and run.stdout == ""
