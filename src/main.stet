@@ -2,8 +2,9 @@
 import cli
 import io
 import system
+import ./measures { means_target }
 import ./options { Options, means_job }
-import ./recipes
+import ./recipes { total_gold, total_steps }
 import ./report
 
 const out_of_reach: u8 = 1
@@ -23,6 +24,15 @@ fn main() -> u8 {
 
   claim before report.recipe(job, mix) { recipes.plan(job) returned mix }
   claim before report.refusal(job, why) { recipes.plan(job) failed why }
+
+  // However the target was written, the metal that's weighed out isn't below it.
+  claim before report.recipe(job, mix) {
+    every cli.read<Options>(_, _, _, _, _) returned given {
+      every meant: Int {
+        if means_target(given.karat, meant) { total_gold(job, mix) >= total_steps(mix) * meant }
+      }
+    }
+  }
 
   // A recipe is printed whole and by itself, or else the exit code says that it was lost.
   claim every recipes.plan(job) returned mix {

@@ -32,7 +32,11 @@ pub spec fn means_weight(text: Str, weight: Weight) -> Bool {
 
 spec fn has_karat_sign(text: Str) -> Bool { text.ends_with("k") or text.ends_with("K") }
 
-pub spec fn means_karat(text: Str, fineness: Int) -> Bool {
+spec fn bare_number(text: Str) -> Int? {
+  if has_karat_sign(text) or text.ends_with("%") { none } else { decimal.read(text, 6) }
+}
+
+spec fn means_karat(text: Str, fineness: Int) -> Bool {
   decimal.read(if has_karat_sign(text) { text[..text.size - 1] } else { text }, 6) == fineness
 }
 
@@ -45,6 +49,15 @@ pub spec fn means_fineness(text: Str, fineness: Int) -> Bool {
   number = decimal.read(text, 6) else return false
   if number <= 1_000_000 { return number * 24 == fineness }
   number > 100_000_000 and number * 24 == fineness * 1000
+}
+
+// A target may also be a bare number of karats, above 1 and up to 24.
+pub spec fn means_target(text: Str, fineness: Int) -> Bool {
+  if bare_number(text) is some(number) and 1_000_000 < number <= 24_000_000 {
+    return number == fineness
+  }
+
+  means_fineness(text, fineness)
 }
 
 pub fn read_weight(text: Str) -> Weight? {

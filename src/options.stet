@@ -1,6 +1,6 @@
 // The command line, and how it becomes a job. Every number's range is checked here.
 import cli
-import ./measures { Fineness, PositiveWeight, means_fineness, means_karat, means_weight }
+import ./measures { Fineness, PositiveWeight, means_fineness, means_target, means_weight }
 import ./recipes { Job, Lot, Target }
 
 // Works out how much scrap, fine gold and master alloy to melt for a weight and a karat.
@@ -46,7 +46,7 @@ spec fn means_lot(text: Str, lot: Lot) -> Bool {
 // Every number in the job is exactly the one that was typed for it.
 pub spec fn means_job(given: Options, job: Job) -> Bool {
   means_weight(given.weight, job.weight)
-    and means_karat(given.karat, job.target)
+    and means_target(given.karat, job.target)
     and means_weight(given.step, job.step)
     and means_fineness(given.fine_gold, job.fine_gold)
     and given.scrap.size == job.scrap.size
@@ -71,6 +71,11 @@ fn positive_weight(option: Str, given: Str) -> PositiveWeight {
 }
 
 fn target(given: Str) -> Target {
+  // Text that's also good for an ingredient means the same here.
+  claim if succeeds and measures.read_fineness(given) is some(as_ingredient) {
+    result == as_ingredient
+  }
+
   if measures.read_karat(given) is some(karat) and karat > 0 { return karat }
   fail Invalid { option: "--karat", given, expected: :karat }
 }
