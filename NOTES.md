@@ -1,22 +1,13 @@
 # Notes
 
 ## Open questions
-- SPEC.md calls master alloy gold-free, and also has the user supply every ingredient's fineness.
-  The command asks for the fineness of the fine gold and of each lot of scrap, and counts master
-  alloy as 0. If an alloy did hold gold, the melt would only come out purer.
-- SPEC.md gives a stock only for scrap. Fine gold and master alloy are taken never to run out.
-- A karat is exactly 1/24, so 14k is 583.33… parts per thousand, which is under the 585 hallmark.
-  Should a target of 14 mean 585? Today it doesn't, and a goldsmith who needs 585 asks for 14.04.
-- Should a bare `--karat` of 1 or less be refused? Today `--karat 0.750` means 0.75k, though 0.750
-  means 18k for an ingredient. Someone who mixes them up gets a recipe that's nearly all master
-  alloy, with only the Purity line to warn them. The alternative is to ask for `0.75k`.
 - Should a bare fineness of 1 be refused? Today `--scrap 5@1` is pure gold, as the share 1.000 is.
   If it meant 1k or 1%, the real melt would be under its karat.
 - Should a weight below one scale step be refused? Today it's rounded up like any other, so
   swapping the two, as in `--weight 0.01 --step 10`, asks for 10 of fine gold and shows the excess.
 
 ## Rules that must always hold
-1. The metal that I weigh out is never below my karat, however slightly.
+1. However I write my target, the metal that I weigh out is never below it, even slightly.
 2. Every amount is one that my scale can read.
 3. I'm never told to melt more of a lot of scrap than I have.
 4. I get at least the weight that I asked for, and less than one scale step more.
@@ -27,8 +18,11 @@
 7. Scrap comes first. I'm told to add master alloy while I have scrap left only if that scrap is
    richer than my karat, and more of it would put more gold in the melt.
 8. The Weight and Purity lines describe the amounts above them, and never overstate the purity.
+9. A purity that's accepted both as a target and for an ingredient means the same in both places.
 
 ## Other rules
+- Master alloy is gold-free, and its fineness isn't asked for.
+- Fine gold and master alloy don't run out.
 - A lot of scrap can be cut to any weight. What's left of it below a whole step is never used.
 - A recipe lists every lot, used or not, from the richest. Lots of equal fineness are drawn on one
   after the other, and the user doesn't choose which goes first.

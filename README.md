@@ -22,7 +22,10 @@ Build it with `stet build -o out/melt`, and give it one `--scrap WEIGHT@FINENESS
   trillion. Nothing is added for loss in the melt.
 - **A fineness** is written `14k`, `585` (parts per thousand), `58.5%` or `0.585`, to a millionth at
   the finest. A bare number above 1 and up to 100 is refused, as it could be karats or percent.
-- **A karat** is exactly 1/24, so 14 is just under the 585 hallmark. For 585, ask for `--karat 14.04`.
+- **The target** is written as a fineness is, with the same meaning, or as bare karats above 1 and up
+  to 24. So `18`, `18k`, `750`, `75%` and `0.750` all get the same answer, and three quarters of a
+  karat is `0.75k`. It has to be above 0.
+- **A karat** is exactly 1/24, so 14 is just under the 585 hallmark. For 585, ask for `--karat 585`.
 - **Scrap comes first.** Rich and poor lots are blended, starting with those nearest the target. Fine
   gold and master alloy go in only where the scrap is too poor, too rich or too little.
 - **Any excess** of weight or purity is shown under the recipe. A shown purity is rounded down.
@@ -35,10 +38,12 @@ These hold for any target, scale and scrap.
 
 **What you type.** Each weight, karat and fineness is taken at exactly its value, for the option that
 you gave it to, and no lot is dropped. The recipe that's printed is the one for those numbers.
-Once they're accepted, you get a recipe or a refusal, unless writing it fails.
+Once they're accepted, you get a recipe or a refusal, unless writing it fails. That goes for a target
+in any of its forms. A purity that's accepted both as a target and for an ingredient means the same
+in both places.
 
 **The recipe,** recomputed exactly from the text in the table's Karat and Weigh out cells:
-- The mix is at or above the target karat.
+- The mix is at or above the target, however you wrote it.
 - Every amount is a whole number of scale steps.
 - Each lot is listed once, as you gave it, and isn't drawn on for more than it weighs.
 - The total is at least the target weight, and less than one step more.
@@ -75,4 +80,4 @@ The proofs take Stet's reading of a decimal number as right.
   is checked at run time, and would stop the program rather than give a wrong recipe.
 
 Three tests run the command on generated jobs, to any decimal place and in every spelling of a
-fineness. They check every word and figure of the answer from what was typed and printed alone.
+fineness and a target. They check every word and figure of the answer from what was typed and printed alone.

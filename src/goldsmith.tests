@@ -36,8 +36,15 @@ fn spelled(fineness: Int, spelling: Spelling) -> Text {
 
 fn karats(fineness: Int) -> Text { "{written(fineness, 6)}k" }
 
-pub fn Order.arguments(self, spelling: Spelling) -> Text {
-  var arguments = "-w {written(@weight, 6)} -k {written(@karat, 6)} --step {written(@step, 6)}"
+// With no spelling, a target that's above 1k is written as bare karats.
+fn Order.target(self, spelling: Spelling?) -> Text {
+  if spelling is none and @karat > 1_000_000 { return written(@karat, 6) }
+  spelled(@karat, spelling else :karats)
+}
+
+pub fn Order.arguments(self, spelling: Spelling, target_spelling: Spelling? = none) -> Text {
+  var arguments =
+    "-w {written(@weight, 6)} -k {@target(target_spelling)} --step {written(@step, 6)}"
   arguments += " -f {spelled(@fine_gold, spelling)}"
   for lot in @scrap {
     arguments += " -s {written(lot.weight, 6)}@{spelled(lot.fineness, spelling)}"

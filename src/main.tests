@@ -74,6 +74,48 @@ test "a target may be written as an ingredient's fineness is" with scenarios {
   })
 }
 
+test "a target may be a hallmark, a percentage or a part of a karat" with scenarios {
+  with_tool(() => {
+    expect run_command("-w 10 -k 585 --step 0.01 -f 999.9 -s 20@585") == CommandResult {
+      stdout: """
+        Ingredient       Karat  Fineness  On hand  Weigh out
+        Scrap           14.04k       585    20.00      10.00
+        Fine gold     23.9976k     999.9                0.00
+        Master alloy        0k         0                0.00
+
+        Weight: 10.00, exactly the target
+        Purity: 14.04k (585 fine), exactly the target
+
+        """,
+    }
+
+    expect run_command("-w 20 -k 91.6% --step 0.01 -f 999.9 -s 5@18k") == CommandResult {
+      stdout: """
+        Ingredient       Karat  Fineness  On hand  Weigh out
+        Scrap              18k       750     5.00       5.00
+        Fine gold     23.9976k     999.9               14.58
+        Master alloy        0k         0                0.42
+
+        Weight: 20.00, exactly the target
+        Purity: 21.994k (916.427 fine), which is 0.01k over the target
+
+        """,
+    }
+
+    expect run_command("-w 10 -k 0.75k --step 0.01 -f 999.9") == CommandResult {
+      stdout: """
+        Ingredient       Karat  Fineness  On hand  Weigh out
+        Fine gold     23.9976k     999.9                0.32
+        Master alloy        0k         0                9.68
+
+        Weight: 10.00, exactly the target
+        Purity: 0.767k (31.996 fine), which is 0.017k over the target
+
+        """,
+    }
+  })
+}
+
 fn expect_invalid(arguments: Str, message_start: Str) {
   run = run_command(arguments)
   expect run.exit_code == 2 and run.stdout == ""
@@ -85,7 +127,7 @@ test "a wrong option exits with 2, and is named" with scenarios {
     expect_invalid("-w 0 -k 18 --step 1 -f 1", "melt: --weight: expected a weight above 0")
     expect_invalid("-w 5g -k 18 --step 1 -f 1", "melt: --weight: expected a weight above 0")
     expect_invalid("-w 5 -k 0 --step 1 -f 1", "melt: --karat: expected a karat above 0")
-    expect_invalid("-w 5 -k 750 --step 1 -f 1", "melt: --karat: expected a karat above 0")
+    expect_invalid("-w 5 -k 75 --step 1 -f 1", "melt: --karat: expected a karat above 0")
     expect_invalid("-w 5 -k 18 --step 0 -f 1", "melt: --step: expected a weight above 0")
     expect_invalid("-w 5 -k 18 --step -1 -f 1", "melt: --step: expected a weight above 0")
     expect_invalid("-w 5 -k 18 --step 1 -f 9999", "melt: --fine-gold: expected a fineness")
@@ -98,8 +140,26 @@ test "a wrong option exits with 2, and is named" with scenarios {
   })
 }
 
+test "a wrong target is told the forms" with scenarios {
+  target = each("0", "0k", "0%", "0.000", "24.000001", "100", "1000.001", "24.1k", "100.1%", "gold")
+  stderr = "melt: --karat: expected a karat above 0, such as 18, 18k, 750, 75% or 0.750 "
+    + "(up to 24k, in millionths), but got \"{target}\"\n"
+  with_tool(() => {
+    expect run_command("-w 10 -k {target} --step 0.01 -f 999.9")
+      == CommandResult { exit_code: 2, stderr }
+  })
+}
+
 fn check_answer(order: Order, spelling: Spelling) {
-  with_tool(() => order.check(run_command(order.arguments(spelling))))
+  with_tool(() => {
+    run = run_command(order.arguments(spelling))
+    order.check(run)
+
+    // The answer is the same, word for word, however the target is written.
+    for target_spelling in Spelling.all {
+      expect run_command(order.arguments(spelling, target_spelling)) == run
+    }
+  })
 }
 
 type Thousandths = Int where 0 <= it <= 50_000
@@ -148,7 +208,7 @@ fn draw_fineness(edit rng: random.Rng, low: Int) -> Int {
   if rng.chance(0.3) {
     draw(edit rng, low, 24_000_000)
   } else {
-    24 * draw(edit rng, low / 24, 1_000_000)
+    24 * draw(edit rng, low.ceil_div(24), 1_000_000)
   }
 }
 
@@ -162,7 +222,7 @@ test "the printed answer keeps the rules, for blends to any decimal place" (
   heaviest = 10.pow(rng.between(2, 18))
   var order = Order {
     weight: draw(edit rng, 1, heaviest),
-    karat: draw(edit rng, 1, 24_000_000),
+    karat: draw_fineness(edit rng, 1),
     step: draw(edit rng, 1, max(heaviest / 10.pow(rng.between(1, 8)), 1)),
     fine_gold: draw_fineness(edit rng, if rng.chance(0.5) { 23_000_000 } else { 0 }),
     scrap: [],
@@ -176,8 +236,12 @@ test "the printed answer keeps the rules, for blends to any decimal place" (
   check_answer(order, spelling)
 }
 
-test "the help says how to write a fineness" with scenarios {
-  with_tool(() => { expect run_command("--help").stdout.contains("58.5%") })
+test "the help says how to write a fineness and a target" with scenarios {
+  with_tool(() => {
+    help = run_command("--help").stdout
+    expect help.contains("58.5%")
+    expect help.contains("18, 18k, 750, 75% or 0.750")
+  })
 }
 
 test "a reader that goes away ends the tool with 141" with scenarios {

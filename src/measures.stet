@@ -67,7 +67,7 @@ pub fn read_weight(text: Str) -> Weight? {
 }
 
 // Reads "18" or "18k".
-pub fn read_karat(text: Str) -> Fineness? {
+fn read_karat(text: Str) -> Fineness? {
   claim every fineness: Fineness { (result == fineness) == means_karat(text, fineness) }
 
   number = text.strip_suffix("k") else text.strip_suffix("K") else text
@@ -94,6 +94,23 @@ pub fn read_fineness(text: Str) -> Fineness? {
   if Share.read(text) is some(share) and share <= 1 { return from_parts_per_million(share.units) }
   parts = try PerThousand.read(text)
   if parts > 100 { from_parts_per_million(parts.units) } else { none }
+}
+
+// Reads a fineness, or a bare number of karats that's above 1, such as "18".
+pub fn read_target(text: Str) -> Fineness? {
+  claim if result is some(fineness) { means_target(text, fineness) }
+
+  // It accepts all that an ingredient does, and bare karats too.
+  claim if read_fineness(text) is some(fineness) { result == fineness }
+  claim if bare_number(text) is some(number) and 1_000_000 < number <= 24_000_000 {
+    result == number
+  }
+
+  if not text.ends_with("%") and read_karat(text) is some(karats) and karats > per_karat {
+    return karats
+  }
+
+  read_fineness(text)
 }
 
 // What a printed number such as "12.50" says, in millionths. It has to be plain digits, with or

@@ -23,6 +23,20 @@ test "every spelling of a fineness gives the same value" {
   expect read_fineness(each("0k", "0%", "0")) == 0
 }
 
+test "a target is a fineness, or bare karats above 1" {
+  expect read_target(each("18", "18k", "18K", "750", "75%", "0.750", "1.8e1")) == 18_000_000
+  expect read_target(each("24", "24k", "1000", "100%")) == pure_gold
+  expect read_target("0.999999") == 23_999_976
+  expect read_target("1.000001") == 1_000_001
+  expect read_target("100.001") == 2_400_024
+  expect read_target("0.75k") == 750_000
+}
+
+test "a target that's unclear, impossible or would have to be rounded is refused" {
+  expect read_target(each("24.000001", "58.5", "100", "1000.001", "25k", "101%", "-0.5")) is none
+  expect read_target(each("18.0000001", "583.3333", "58.33333%", "0.5833333", "18k%", "")) is none
+}
+
 test "585 is purer than 14k" {
   expect read_fineness("14k") == 14_000_000
   expect read_fineness("585") == 14_040_000

@@ -8,7 +8,7 @@ import ./recipes { Job, Lot, Target }
 // Write a fineness as 14k, 585 (parts per thousand), 58.5% or 0.585.
 pub data Options {
   weight: Text,       // how much metal you want
-  karat: Text,        // the lowest purity that will do, such as 18
+  karat: Text,        // the lowest purity that will do, such as 18, 18k, 750, 75% or 0.750
   step: Text,         // the smallest step that your scale reads, such as 0.01
   fine_gold: Text,    // the fineness of your fine gold, such as 999.9
   scrap: List<Text>,  // a lot of scrap on hand, such as 4.2@14k
@@ -25,7 +25,7 @@ pub Options is cli.Cli {
 pub table Expected | description: Str {
   positive_weight  | "a weight above 0, with no unit (up to a trillion, and 6 decimal places)"
   weight           | "a weight from 0, with no unit (up to a trillion, and 6 decimal places)"
-  karat            | "a karat above 0 and up to 24 (with up to 6 decimal places)"
+  karat            | "a karat above 0, such as 18, 18k, 750, 75% or 0.750 (up to 24k, in millionths)"
   fineness         | "a fineness such as 14k, 585, 58.5% or 0.585 (up to pure gold, in millionths)"
   lot              | "a weight and a fineness, as in 4.2@14k"
   unit             | "a k for karats or a % for percent"
@@ -76,7 +76,7 @@ fn target(given: Str) -> Target {
     result == as_ingredient
   }
 
-  if measures.read_karat(given) is some(karat) and karat > 0 { return karat }
+  if measures.read_target(given) is some(karat) and karat > 0 { return karat }
   fail Invalid { option: "--karat", given, expected: :karat }
 }
 
