@@ -150,6 +150,19 @@ test "a wrong target is told the forms" with scenarios {
   })
 }
 
+test "a bare 1 is a wrong option that asks for a unit" with scenarios {
+  one = each("1", "1.0", "1.000", "1.", "01", "+1", "10e-1", "0.1e1", "1.00000000")
+  unit = "expected a k for karats or a % for percent"
+  with_tool(() => {
+    expect_invalid("{ten_of_18k} -s 5@{one}", "melt: --scrap 5@{one}: {unit}")
+    expect_invalid("-w 10 -k 18 --step 0.01 -f {one}", "melt: --fine-gold: {unit}")
+    expect_invalid(
+      "-w 10 -k {one} --step 0.01 -f 999.9",
+      "melt: --karat: {unit} (a target is written 18, 18k, 750, 75% or 0.750)",
+    )
+  })
+}
+
 fn check_answer(order: Order, spelling: Spelling) {
   with_tool(() => {
     run = run_command(order.arguments(spelling))
