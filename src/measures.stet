@@ -47,7 +47,7 @@ pub spec fn means_fineness(text: Str, fineness: Int) -> Bool {
   }
 
   number = decimal.read(text, 6) else return false
-  if number <= 1_000_000 { return number * 24 == fineness }
+  if number < 1_000_000 { return number * 24 == fineness }
   number > 100_000_000 and number * 24 == fineness * 1000
 }
 
@@ -78,6 +78,12 @@ fn read_karat(text: Str) -> Fineness? {
 // could be karats, percent or parts per thousand, and a wrong guess would spoil the melt.
 pub fn read_fineness(text: Str) -> Fineness? {
   claim if result is some(fineness) { means_fineness(text, fineness) }
+
+  // From 1 up, a bare number could be meant as karats, percent or parts per thousand. Whichever it
+  // was, the metal is never counted as richer than that.
+  claim if result is some(fineness) and bare_number(text) is some(number) and number >= 1_000_000 {
+    fineness <= number and fineness * 100 <= number * 24 and fineness * 1000 <= number * 24
+  }
 
   // Any whole number of millionths of the metal is accepted.
   claim every fineness: Fineness {
