@@ -1,8 +1,6 @@
 # Notes
 
 ## Open questions
-- Should a bare fineness of 1 be refused? Today `--scrap 5@1` is pure gold, as the share 1.000 is.
-  If it meant 1k or 1%, the real melt would be under its karat.
 - Should a weight below one scale step be refused? Today it's rounded up like any other, so
   swapping the two, as in `--weight 0.01 --step 10`, asks for 10 of fine gold and shows the excess.
 

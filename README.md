@@ -21,10 +21,10 @@ Build it with `stet build -o out/melt`, and give it one `--scrap WEIGHT@FINENESS
 - **Weights** are all in the unit that your scale reads, with up to 6 decimal places, and up to a
   trillion. Nothing is added for loss in the melt.
 - **A fineness** is written `14k`, `585` (parts per thousand), `58.5%` or `0.585`, to a millionth at
-  the finest. A bare number above 1 and up to 100 is refused, as it could be karats or percent.
+  the finest. A bare number from 1 to 100 is a wrong option, as it could be karats or percent.
 - **The target** is written as a fineness is, with the same meaning, or as bare karats above 1 and up
   to 24. So `18`, `18k`, `750`, `75%` and `0.750` all get the same answer, and three quarters of a
-  karat is `0.75k`. It has to be above 0.
+  karat is `0.75k`. It has to be above 0, and a bare 1 needs a unit here too.
 - **A karat** is exactly 1/24, so 14 is just under the 585 hallmark. For 585, ask for `--karat 585`.
 - **Scrap comes first.** Rich and poor lots are blended, starting with those nearest the target. Fine
   gold and master alloy go in only where the scrap is too poor, too rich or too little.
@@ -40,7 +40,7 @@ These hold for any target, scale and scrap.
 you gave it to, and no lot is dropped. The recipe that's printed is the one for those numbers.
 Once they're accepted, you get a recipe or a refusal, unless writing it fails. That goes for a target
 in any of its forms. A purity that's accepted both as a target and for an ingredient means the same
-in both places.
+in both places. A bare 1 is never taken for a purity.
 
 **The recipe,** recomputed exactly from the text in the table's Karat and Weigh out cells:
 - The mix is at or above the target, however you wrote it.

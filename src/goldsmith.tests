@@ -29,7 +29,7 @@ fn spelled(fineness: Int, spelling: Spelling) -> Text {
   match spelling {
     :per_thousand if fineness % 24 == 0 and parts > 100_000 => written(parts, 3)
     :percent if fineness % 24 == 0 => "{written(parts, 4)}%"
-    :share if fineness % 24 == 0 => written(parts, 6)
+    :share if fineness % 24 == 0 and parts < 1_000_000 => written(parts, 6)
     else => karats(fineness)
   }
 }

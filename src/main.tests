@@ -124,12 +124,12 @@ fn expect_invalid(arguments: Str, message_start: Str) {
 
 test "a wrong option exits with 2, and is named" with scenarios {
   with_tool(() => {
-    expect_invalid("-w 0 -k 18 --step 1 -f 1", "melt: --weight: expected a weight above 0")
-    expect_invalid("-w 5g -k 18 --step 1 -f 1", "melt: --weight: expected a weight above 0")
-    expect_invalid("-w 5 -k 0 --step 1 -f 1", "melt: --karat: expected a karat above 0")
-    expect_invalid("-w 5 -k 75 --step 1 -f 1", "melt: --karat: expected a karat above 0")
-    expect_invalid("-w 5 -k 18 --step 0 -f 1", "melt: --step: expected a weight above 0")
-    expect_invalid("-w 5 -k 18 --step -1 -f 1", "melt: --step: expected a weight above 0")
+    expect_invalid("-w 0 -k 18 --step 1 -f 24k", "melt: --weight: expected a weight above 0")
+    expect_invalid("-w 5g -k 18 --step 1 -f 24k", "melt: --weight: expected a weight above 0")
+    expect_invalid("-w 5 -k 0 --step 1 -f 24k", "melt: --karat: expected a karat above 0")
+    expect_invalid("-w 5 -k 75 --step 1 -f 24k", "melt: --karat: expected a karat above 0")
+    expect_invalid("-w 5 -k 18 --step 0 -f 24k", "melt: --step: expected a weight above 0")
+    expect_invalid("-w 5 -k 18 --step -1 -f 24k", "melt: --step: expected a weight above 0")
     expect_invalid("-w 5 -k 18 --step 1 -f 9999", "melt: --fine-gold: expected a fineness")
     expect_invalid("-w 5 -k 18 --step 1 -f 24", "melt: --fine-gold: expected a k for karats")
     expect_invalid("-w 5 -k 18 --step 1", "melt: --fine-gold is needed")
@@ -158,8 +158,19 @@ test "a bare 1 is a wrong option that asks for a unit" with scenarios {
     expect_invalid("-w 10 -k 18 --step 0.01 -f {one}", "melt: --fine-gold: {unit}")
     expect_invalid(
       "-w 10 -k {one} --step 0.01 -f 999.9",
-      "melt: --karat: {unit} (a target is written 18, 18k, 750, 75% or 0.750)",
+      "melt: --karat: {unit} (the forms are 18, 18k, 750, 75% and 0.750)",
     )
+  })
+}
+
+test "a purity of 1k, 1% or pure gold is good for every option" with scenarios {
+  (purity, karats) =
+    each(("1k", "1k"), ("1%", "0.24k"), ("24k", "24k"), ("100%", "24k"), ("1000", "24k"))
+
+  with_tool(() => {
+    run = run_command("-w 10 -k {purity} --step 0.01 -f {purity} -s 5@{purity}")
+    expect run.exit_code == 0
+    expect run == run_command("-w 10 -k {karats} --step 0.01 -f {karats} -s 5@{karats}")
   })
 }
 

@@ -74,8 +74,8 @@ fn read_karat(text: Str) -> Fineness? {
   Fineness.of((try Millionths.read(number)).units)
 }
 
-// Reads "14k", "58.5%", "585" or "0.585". A bare number above 1 and up to 100 is refused, since 18
-// could be karats, percent or parts per thousand, and a wrong guess would spoil the melt.
+// Reads "14k", "58.5%", "585" or "0.585". A bare number from 1 to 100 is refused, since 18 could
+// be karats, percent or parts per thousand, and a wrong guess would spoil the melt.
 pub fn read_fineness(text: Str) -> Fineness? {
   claim if result is some(fineness) { means_fineness(text, fineness) }
 
@@ -97,7 +97,7 @@ pub fn read_fineness(text: Str) -> Fineness? {
   }
 
   proof places_agree(text)
-  if Share.read(text) is some(share) and share <= 1 { return from_parts_per_million(share.units) }
+  if Share.read(text) is some(share) and share < 1 { return from_parts_per_million(share.units) }
   parts = try PerThousand.read(text)
   if parts > 100 { from_parts_per_million(parts.units) } else { none }
 }

@@ -19,7 +19,7 @@ test "a karat is a 24th" {
 test "every spelling of a fineness gives the same value" {
   expect read_fineness(each("18k", "18K", "750", "75%", "0.75")) == 18_000_000
   expect read_fineness(each("23.9976k", "999.9", "99.99%", ".9999")) == 23_997_600
-  expect read_fineness(each("24k", "1000", "100%", "1")) == pure_gold
+  expect read_fineness(each("24k", "1000", "100%")) == pure_gold
   expect read_fineness(each("0k", "0%", "0")) == 0
 }
 
@@ -33,7 +33,8 @@ test "a target is a fineness, or bare karats above 1" {
 }
 
 test "a target that's unclear, impossible or would have to be rounded is refused" {
-  expect read_target(each("24.000001", "58.5", "100", "1000.001", "25k", "101%", "-0.5")) is none
+  expect read_target(each("1", "24.000001", "58.5", "100", "1000.001", "25k", "101%", "-0.5"))
+    is none
   expect read_target(each("18.0000001", "583.3333", "58.33333%", "0.5833333", "18k%", "")) is none
 }
 
@@ -43,7 +44,7 @@ test "585 is purer than 14k" {
 }
 
 test "a bare number that could be karats or percent is refused" {
-  expect read_fineness(each("1.001", "9", "18", "24", "58.5", "100")) is none
+  expect read_fineness(each("1", "1.000", "1.001", "9", "18", "24", "58.5", "100")) is none
 }
 
 test "a fineness that's impossible, or would have to be rounded, is refused" {

@@ -29,6 +29,7 @@ pub table Expected | description: Str {
   fineness         | "a fineness such as 14k, 585, 58.5% or 0.585 (up to pure gold, in millionths)"
   lot              | "a weight and a fineness, as in 4.2@14k"
   unit             | "a k for karats or a % for percent"
+  karat_unit       | "a k for karats or a % for percent (the forms are 18, 18k, 750, 75% and 0.750)"
 }
 
 pub data Invalid { option: Text, given: Text, expected: Expected }
@@ -77,7 +78,8 @@ fn target(given: Str) -> Target {
   }
 
   if measures.read_target(given) is some(karat) and karat > 0 { return karat }
-  fail Invalid { option: "--karat", given, expected: :karat }
+  lacks_unit = measures.Millionths.read(given) == 1
+  fail Invalid { option: "--karat", given, expected: if lacks_unit { :karat_unit } else { :karat } }
 }
 
 fn fineness(option: Str, given: Str) -> Fineness {
