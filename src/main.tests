@@ -174,6 +174,33 @@ test "a purity of 1k, 1% or pure gold is good for every option" with scenarios {
   })
 }
 
+test "a weight below one step is a wrong option that names both" with scenarios {
+  message = "melt: --weight: expected a weight of at least one --step"
+  with_tool(() => {
+    expect_invalid("-w 0.01 -k 18 --step 10 -f 999.9", message)
+    expect_invalid("-w 9.999999 -k 18 --step 10 -f 999.9", message)
+
+    // It isn't a refusal, even if the target is out of reach too.
+    expect_invalid("-w 0.01 -k 24 --step 10 -f 999.9", message)
+  })
+}
+
+test "a weight of exactly one step is good, and so is a lighter lot of scrap" with scenarios {
+  stdout = """
+    Ingredient    Karat  Fineness  On hand  Weigh out
+    Scrap            9k       375     0.05        0.0
+    Fine gold       24k      1000                 0.1
+    Master alloy     0k         0                 0.0
+
+    Weight: 0.1, exactly the target
+    Purity: 24k (1000 fine), which is 6k over the target
+
+    """
+  with_tool(() => {
+    expect run_command("-w 0.1 -k 750 --step 0.1 -f 1000 -s 0.05@9k") == CommandResult { stdout }
+  })
+}
+
 fn check_answer(order: Order, spelling: Spelling) {
   with_tool(() => {
     run = run_command(order.arguments(spelling))
