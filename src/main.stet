@@ -34,6 +34,11 @@ fn main() -> u8 {
     }
   }
 
+  // Rounding up to the scale never doubles the weight that was asked for, and a job gets no answer
+  // unless its weight is a step or more.
+  claim before report.recipe(job, mix) { total_steps(mix) * job.step.units < 2 * job.weight.units }
+  claim before recipes.plan(job) { job.weight >= job.step }
+
   // A recipe is printed whole and by itself, or else the exit code says that it was lost.
   claim every recipes.plan(job) returned mix {
     result == 3 or result == 0 and io.printed() == report.recipe(job, mix).bytes
