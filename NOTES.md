@@ -1,14 +1,14 @@
 # Notes
 
 ## Open questions
-- Should a weight below one scale step be refused? Today it's rounded up like any other, so
-  swapping the two, as in `--weight 0.01 --step 10`, asks for 10 of fine gold and shows the excess.
+None.
 
 ## Rules that must always hold
 1. However I write my target, the metal that I weigh out is never below it, even slightly.
 2. Every amount is one that my scale can read.
 3. I'm never told to melt more of a lot of scrap than I have.
-4. I get at least the weight that I asked for, and less than one scale step more.
+4. I get at least the weight that I asked for, and less than one scale step more. A weight below
+   one step is a wrong option, and not a refusal.
 5. I'm refused only when no weighable mix of my weight or more would do, and I'm told the true
    reason.
 6. My gold isn't wasted: no recipe would need less fine gold, and the gold beyond my karat weighs

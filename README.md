@@ -19,7 +19,8 @@ Build it with `stet build -o out/melt`, and give it one `--scrap WEIGHT@FINENESS
     melt: can't make 10.00 of 24k: the fine gold is only 23.9976k, and no weighable scrap is pure enough. The richest weighable mix of 10.00 or more is 23.997k (999.9 fine).
 
 - **Weights** are all in the unit that your scale reads, with up to 6 decimal places, and up to a
-  trillion. Nothing is added for loss in the melt.
+  trillion. The weight that you want has to be at least one step, but a lot of scrap may be lighter.
+  Nothing is added for loss in the melt.
 - **A fineness** is written `14k`, `585` (parts per thousand), `58.5%` or `0.585`, to a millionth at
   the finest. A bare number from 1 to 100 is a wrong option, as it could be karats or percent.
 - **The target** is written as a fineness is, with the same meaning, or as bare karats above 1 and up
@@ -36,17 +37,18 @@ be written. A closed pipe ends it with 141.
 ## What's proved
 These hold for any target, scale and scrap.
 
-**What you type.** Each weight, karat and fineness is taken at exactly its value, for the option that
-you gave it to, and no lot is dropped. The recipe that's printed is the one for those numbers.
-Once they're accepted, you get a recipe or a refusal, unless writing it fails. That goes for a target
-in any of its forms. A purity that's accepted both as a target and for an ingredient means the same
-in both places. A bare 1 is never taken for a purity.
+**What you type.** Each weight, fineness and target is taken at exactly its value, in any of its
+forms, for the option that you gave it to, and no lot is dropped. A purity that's accepted both as a
+target and for an ingredient means the same in both places, and a bare 1 is never taken for one.
+The recipe that's printed is the one for those numbers. Once they're accepted, you get a recipe or a
+refusal, unless writing it fails.
 
 **The recipe,** recomputed exactly from the text in the table's Karat and Weigh out cells:
 - The mix is at or above the target, however you wrote it.
 - Every amount is a whole number of scale steps.
 - Each lot is listed once, as you gave it, and isn't drawn on for more than it weighs.
-- The total is at least the target weight, and less than one step more.
+- The total is at least the target weight, and less than one step more. It's never twice the target
+  weight, since a weight below one step gets neither a recipe nor a refusal.
 - The gold beyond what the karat needs weighs less than one step.
 - No weighable mix that's heavy and pure enough has less fine gold.
 - If master alloy goes in while a step of scrap is left, that scrap is richer than the target, and

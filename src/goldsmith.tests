@@ -84,6 +84,13 @@ fn Order.richest_mix(self) -> List<Metal> {
 }
 
 pub fn Order.check(self, run: CommandResult) {
+  if @weight < @step {
+    stderr = "melt: --weight: expected a weight of at least one --step (are the two swapped?), "
+      + "but got \"{written(@weight, 6)}\"\n"
+    expect run == CommandResult { exit_code: 2, stderr }
+    return
+  }
+
   richest = @richest_mix()
   if gold_in(richest) < i128(weight_of(richest)) * @karat {
     expect run == CommandResult { exit_code: 1, stderr: @refusal(richest) }

@@ -211,6 +211,11 @@ fn check_answer(order: Order, spelling: Spelling) {
       expect run_command(order.arguments(spelling, target_spelling)) == run
     }
   })
+
+  // That was only a wrong option, so try the job that was meant too.
+  if order.weight < order.step {
+    check_answer(Order { ..order, weight: order.step, step: order.weight }, spelling)
+  }
 }
 
 type Thousandths = Int where 0 <= it <= 50_000

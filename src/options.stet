@@ -25,6 +25,7 @@ pub Options is cli.Cli {
 pub table Expected | description: Str {
   positive_weight  | "a weight above 0, with no unit (up to a trillion, and 6 decimal places)"
   weight           | "a weight from 0, with no unit (up to a trillion, and 6 decimal places)"
+  at_least_a_step  | "a weight of at least one --step (are the two swapped?)"
   karat            | "a karat above 0, such as 18, 18k, 750, 75% or 0.750 (up to 24k, in millionths)"
   fineness         | "a fineness such as 14k, 585, 58.5% or 0.585 (up to pure gold, in millionths)"
   lot              | "a weight and a fineness, as in 4.2@14k"
@@ -57,13 +58,19 @@ pub spec fn means_job(given: Options, job: Job) -> Bool {
 pub fn Options.job(self) -> Job {
   claim if succeeds { means_job(self, result) }
 
-  Job {
+  job = Job {
     weight: positive_weight("--weight", @weight),
     target: target(@karat),
     step: positive_weight("--step", @step),
     fine_gold: fineness("--fine-gold", @fine_gold),
     scrap: @scrap.map(text => lot(text)),
   }
+
+  if job.weight < job.step {
+    fail Invalid { option: "--weight", given: @weight, expected: :at_least_a_step }
+  }
+
+  job
 }
 
 fn positive_weight(option: Str, given: Str) -> PositiveWeight {
