@@ -119,17 +119,16 @@ fn Job.is_met_by(self, mix: Mix) -> Bool {
 // How many steps of a metal that has `available` lie before `position`, counting from its start.
 fn steps_before(position: i128, available: Steps) -> Steps { Int(position.clamp(0, available)) }
 
-// The stretch of the row that ends `end` steps past the master alloy. `lots` is poorest first.
-fn Job.mix_at(self, lots: [Lot], end: i128) -> Mix {
+// The stretch of `size` steps that ends `end` steps past the master alloy. `lots` is poorest first.
+fn Job.mix_at(self, lots: [Lot], size: Steps, end: i128) -> Mix {
   claim result.scrap.map(portion => portion.lot) == lots
   claim every portion in result.scrap { portion.steps <= @steps_in(portion.lot) }
-  claim if 0 <= end <= steps_of(self, lots) + @melt_steps() { total_steps(result) == @melt_steps() }
-  claim total_gold(self, result) == gold_at(self, lots, end)
-  claim result.fine_gold == within(end - steps_of(self, lots), @melt_steps())
-  claim result.master_alloy == @melt_steps() - within(end, @melt_steps())
-  claim if end <= @melt_steps() { takes_all_before(self, lots, end, result.scrap) }
+  claim if 0 <= end <= steps_of(self, lots) + size { total_steps(result) == size }
+  claim total_gold(self, result) == gold_at(self, lots, size, end)
+  claim result.fine_gold == within(end - steps_of(self, lots), size)
+  claim result.master_alloy == size - within(end, size)
+  claim if end <= size { takes_all_before(self, lots, end, result.scrap) }
 
-  size = @melt_steps()
   var scrap = List<Portion>(), lot_start: i128 = 0
   for at, lot in lots {
     invariant lot_start == steps_of(self, lots[..at]) and lot_start >= 0
@@ -151,9 +150,9 @@ fn Job.mix_at(self, lots: [Lot], end: i128) -> Mix {
 
 // Where the richest stretch ends. That's the end of the row, unless some scrap is purer than the
 // fine gold, and then it stops before it would leave that scrap behind.
-fn Job.richest_end(self, lots: [Lot]) -> i128 {
-  claim 0 <= result <= steps_of(self, lots) + @melt_steps()
-  claim result == steps_of(self, lots) + max(@melt_steps() - purer_steps(self, lots), 0)
+fn Job.richest_end(self, lots: [Lot], size: Steps) -> i128 {
+  claim 0 <= result <= steps_of(self, lots) + size
+  claim result == steps_of(self, lots) + max(size - purer_steps(self, lots), 0)
 
   var all_scrap: i128 = 0, purer_scrap: i128 = 0
   for lot in lots {
@@ -161,7 +160,7 @@ fn Job.richest_end(self, lots: [Lot]) -> i128 {
     if lot.fineness > @fine_gold { purer_scrap += @steps_in(lot) }
   }
 
-  all_scrap + max(@melt_steps() - purer_scrap, 0)
+  all_scrap + max(size - purer_scrap, 0)
 }
 
 pub fn plan(job: Job) -> Mix {
@@ -220,29 +219,32 @@ pub fn plan(job: Job) -> Mix {
   }
 
   lots = job.scrap.sorted_by(lot => lot.fineness)
+  size = job.melt_steps()
 
-  // The stretch that ends at 0 is all master alloy, which is below any target.
-  var too_poor: i128 = 0, rich_enough = job.richest_end(lots)
-  richest = job.mix_at(lots, rich_enough)
+  richest_end = job.richest_end(lots, size)
+  richest = job.mix_at(lots, size, richest_end)
   if not job.is_met_by(richest) {
-    proof nothing_beats_the_richest(job, lots, rich_enough)
+    proof nothing_beats_the_richest(job, lots, size, richest_end)
     fail Unreachable { richest }
   }
 
+  // The stretch that ends at 0 is all master alloy, which is below any target.
+  var too_poor: i128 = 0, rich_enough = richest_end
   while rich_enough - too_poor > 1 {
-    invariant 0 <= too_poor < rich_enough <= job.richest_end(lots)
+    invariant 0 <= too_poor < rich_enough <= richest_end
 
     // The search ends on two neighboring stretches, of which only the second reaches the target.
-    invariant gold_at(job, lots, too_poor) < job.melt_steps() * job.target
-    invariant gold_at(job, lots, rich_enough) >= job.melt_steps() * job.target
+    invariant gold_at(job, lots, size, too_poor) < size * job.target
+    invariant gold_at(job, lots, size, rich_enough) >= size * job.target
 
     middle = too_poor + (rich_enough - too_poor) / 2
-    if job.is_met_by(job.mix_at(lots, middle)) { rich_enough = middle } else { too_poor = middle }
+    is_met = job.is_met_by(job.mix_at(lots, size, middle))
+    if is_met { rich_enough = middle } else { too_poor = middle }
   }
 
-  proof sliding_adds_one_step(job, lots, too_poor)
-  proof more_fine_gold_is_needed(job, lots, too_poor)
-  mix = job.mix_at(lots, rich_enough)
-  proof if mix.master_alloy > 0 { scrap_comes_first(job, lots, rich_enough, mix.scrap) }
+  proof sliding_adds_one_step(job, lots, size, too_poor)
+  proof more_fine_gold_is_needed(job, lots, size, too_poor)
+  mix = job.mix_at(lots, size, rich_enough)
+  proof if mix.master_alloy > 0 { scrap_comes_first(job, lots, size, rich_enough, mix.scrap) }
   mix
 }

@@ -17,8 +17,7 @@ spec fn gold_before(job: Job, lots: [Lot], position: Int) -> Int {
 }
 
 // The gold in the stretch of the row that `mix_at` takes.
-spec fn gold_at(job: Job, lots: [Lot], end: Int) -> Int {
-  size = job.melt_steps()
+spec fn gold_at(job: Job, lots: [Lot], size: Steps, end: Int) -> Int {
   gold_before(job, lots, end)
     - gold_before(job, lots, end - size)
     + within(end - steps_of(job, lots), size) * job.fine_gold
@@ -33,11 +32,11 @@ proof fn gold_in_one_step(job: Job, lots: [Lot], position: Int) {
   if lots.size > 0 { gold_in_one_step(job, lots[..lots.size - 1], position) }
 }
 
-proof fn sliding_adds_one_step(job: Job, lots: [Lot], end: Int) {
-  claim gold_at(job, lots, end + 1) <= gold_at(job, lots, end) + 24_000_000
+proof fn sliding_adds_one_step(job: Job, lots: [Lot], size: Steps, end: Int) {
+  claim gold_at(job, lots, size, end + 1) <= gold_at(job, lots, size, end) + 24_000_000
 
   gold_in_one_step(job, lots, end)
-  gold_in_one_step(job, lots, end - job.melt_steps())
+  gold_in_one_step(job, lots, end - size)
 }
 
 // The next lemmas show that no other mix does better. For any fineness `level`, a mix has at most
@@ -162,14 +161,14 @@ proof fn mix_is_bounded(job: Job, lots: [Lot], mix: Mix, level: Int) {
 
 // If a stretch that takes the richest scrap falls short, so does any mix whose fine gold doesn't
 // give it more above the level.
-proof fn falls_short_too(job: Job, lots: [Lot], end: Int, level: Int, other: Mix) {
-  spec size = job.melt_steps()
+proof fn falls_short_too(job: Job, lots: [Lot], size: Steps, end: Int, level: Int, other: Mix) {
   spec fine_steps = end - steps_of(job, lots)
 
+  require size == job.melt_steps()
   require is_permutation(lots, job.scrap), 0 <= fine_steps <= size
   require level >= 0,
     fits(job, lots, end - size, level),
-    gold_at(job, lots, end) < size * job.target
+    gold_at(job, lots, size, end) < size * job.target
   require 0 <= fine_steps * (job.fine_gold - level)
   require other.fine_gold * (job.fine_gold - level) <= fine_steps * (job.fine_gold - level)
 
@@ -179,7 +178,7 @@ proof fn falls_short_too(job: Job, lots: [Lot], end: Int, level: Int, other: Mix
   no_gold_past_the_scrap(job, lots, end)
   no_gold_past_the_scrap(job, lots, steps_of(job, lots))
   mix_is_bounded(job, lots, other, level)
-  prove gold_at(job, lots, end)
+  prove gold_at(job, lots, size, end)
     == level * size + gold_above(job, lots, level) + fine_steps * (job.fine_gold - level)
   prove gold_above(job, lots, level) >= 0
 
@@ -188,28 +187,29 @@ proof fn falls_short_too(job: Job, lots: [Lot], end: Int, level: Int, other: Mix
 }
 
 // The fineness of the poorest metal in the richest stretch.
-spec fn richest_level(job: Job, lots: [Lot]) -> Int {
-  if purer_steps(job, lots) < job.melt_steps() { return job.fine_gold }
-  fineness_at(job, lots, steps_of(job, lots) - job.melt_steps())
+spec fn richest_level(job: Job, lots: [Lot], size: Steps) -> Int {
+  if purer_steps(job, lots) < size { return job.fine_gold }
+  fineness_at(job, lots, steps_of(job, lots) - size)
 }
 
-proof fn richest_meets_the_bound(job: Job, lots: [Lot], end: Int) {
-  spec level = richest_level(job, lots)
+proof fn richest_meets_the_bound(job: Job, lots: [Lot], size: Steps, end: Int) {
+  spec level = richest_level(job, lots, size)
 
+  require size > 0
   require is_poorest_first(lots)
-  require end == steps_of(job, lots) + max(job.melt_steps() - purer_steps(job, lots), 0)
+  require end == steps_of(job, lots) + max(size - purer_steps(job, lots), 0)
 
   claim level >= job.fine_gold
-  claim gold_at(job, lots, end) == level * job.melt_steps() + gold_above(job, lots, level)
+  claim gold_at(job, lots, size, end) == level * size + gold_above(job, lots, level)
 
   no_gold_past_the_scrap(job, lots, end)
-  prove gold_at(job, lots, end)
-    == gold_from(job, lots, end - job.melt_steps()) + (end - steps_of(job, lots)) * job.fine_gold
-  if purer_steps(job, lots) < job.melt_steps() {
+  prove gold_at(job, lots, size, end)
+    == gold_from(job, lots, end - size) + (end - steps_of(job, lots)) * job.fine_gold
+  if purer_steps(job, lots) < size {
     fine_gold_fits(job, lots)
   } else {
-    own_fineness_fits(job, lots, end - job.melt_steps())
-    purer_scrap_is_last(job, lots, end - job.melt_steps())
+    own_fineness_fits(job, lots, end - size)
+    purer_scrap_is_last(job, lots, end - size)
   }
 }
 
@@ -220,9 +220,8 @@ proof fn pure_scrap_is_above(job: Job, lots: [Lot], level: Int) {
 }
 
 // A heavier mix only spreads the gold above the level more thinly.
-proof fn is_no_richer(job: Job, lots: [Lot], level: Int, gold: Int, other: Mix) {
-  spec size = job.melt_steps()
-
+proof fn is_no_richer(job: Job, lots: [Lot], size: Steps, level: Int, gold: Int, other: Mix) {
+  require size == job.melt_steps()
   require is_permutation(lots, job.scrap), is_on_hand(job, other), is_heavy_enough(job, other)
   require level >= job.fine_gold, gold == level * size + gold_above(job, lots, level)
   require gold < size * job.target
@@ -237,45 +236,52 @@ proof fn is_no_richer(job: Job, lots: [Lot], level: Int, gold: Int, other: Mix) 
   prove total_gold(job, other) * size <= (level * steps + above) * size
 }
 
-proof fn nothing_beats_the_richest(job: Job, lots: [Lot], end: Int) {
-  spec size = job.melt_steps()
-
+proof fn nothing_beats_the_richest(job: Job, lots: [Lot], size: Steps, end: Int) {
+  require size == job.melt_steps()
   require is_permutation(lots, job.scrap), is_poorest_first(lots)
   require end == steps_of(job, lots) + max(size - purer_steps(job, lots), 0)
-  require gold_at(job, lots, end) < size * job.target
+  require gold_at(job, lots, size, end) < size * job.target
 
   claim job.fine_gold < job.target and pure_steps(job, job.scrap) < size
   claim every other: Mix {
     if is_on_hand(job, other) and is_heavy_enough(job, other) {
-      gold_at(job, lots, end) * total_steps(other) >= total_gold(job, other) * size
+      gold_at(job, lots, size, end) * total_steps(other) >= total_gold(job, other) * size
         and not is_pure_enough(job, other)
     }
   } by {
-    is_no_richer(job, lots, richest_level(job, lots), gold_at(job, lots, end), other)
+    is_no_richer(
+      job,
+      lots,
+      size,
+      richest_level(job, lots, size),
+      gold_at(job, lots, size, end),
+      other,
+    )
   }
 
-  level = richest_level(job, lots)
-  richest_meets_the_bound(job, lots, end)
+  level = richest_level(job, lots, size)
+  richest_meets_the_bound(job, lots, size, end)
   pure_scrap_is_above(job, lots, level)
   prove level < job.target
 }
 
-proof fn more_fine_gold_is_needed(job: Job, lots: [Lot], end: Int) {
+proof fn more_fine_gold_is_needed(job: Job, lots: [Lot], size: Steps, end: Int) {
+  require size == job.melt_steps()
   require is_permutation(lots, job.scrap), is_poorest_first(lots)
-  require end < steps_of(job, lots) + max(job.melt_steps() - purer_steps(job, lots), 0)
-  require gold_at(job, lots, end) < job.melt_steps() * job.target
+  require end < steps_of(job, lots) + max(size - purer_steps(job, lots), 0)
+  require gold_at(job, lots, size, end) < size * job.target
   claim every other: Mix {
     if would_do(job, other) { other.fine_gold > end - steps_of(job, lots) }
   }
 
   if end < steps_of(job, lots) { return }
-  start = end - job.melt_steps()
+  start = end - size
   own_fineness_fits(job, lots, start)
   purer_scrap_is_last(job, lots, start)
   prove every other: Mix {
     if other.fine_gold <= end - steps_of(job, lots) { not would_do(job, other) }
   } by {
-    falls_short_too(job, lots, end, fineness_at(job, lots, start), other)
+    falls_short_too(job, lots, size, end, fineness_at(job, lots, start), other)
   }
 }
 
@@ -328,9 +334,9 @@ proof fn later_lots_are_no_poorer(job: Job, lots: [Lot], position: Int, at: Int)
 }
 
 // The scrap that made up for the master alloy is richer than the target, and so is the next step.
-proof fn next_step_is_rich(job: Job, lots: [Lot], end: Int) {
-  require is_poorest_first(lots), 0 <= end < job.melt_steps(), end <= steps_of(job, lots)
-  require gold_before(job, lots, end) >= job.melt_steps() * job.target
+proof fn next_step_is_rich(job: Job, lots: [Lot], size: Steps, end: Int) {
+  require is_poorest_first(lots), 0 <= end < size, end <= steps_of(job, lots)
+  require gold_before(job, lots, end) >= size * job.target
   claim fineness_at(job, lots, end) > job.target
 
   level = fineness_at(job, lots, end)
@@ -340,25 +346,25 @@ proof fn next_step_is_rich(job: Job, lots: [Lot], end: Int) {
   prove gold_before(job, lots, end) <= level * end
 }
 
-proof fn more_scrap_has_more_gold(job: Job, lots: [Lot], end: Int, other: Mix) {
-  require is_permutation(lots, job.scrap), is_poorest_first(lots), 0 <= end < job.melt_steps()
-  require gold_at(job, lots, end) >= job.melt_steps() * job.target
+proof fn more_scrap_has_more_gold(job: Job, lots: [Lot], size: Steps, end: Int, other: Mix) {
+  require is_permutation(lots, job.scrap), is_poorest_first(lots), 0 <= end < size
+  require gold_at(job, lots, size, end) >= size * job.target
   require is_on_hand(job, other), scrap_steps(other) > min(end, steps_of(job, lots))
-  claim total_gold(job, other) > gold_at(job, lots, end)
+  claim total_gold(job, other) > gold_at(job, lots, size, end)
 
   level = fineness_at(job, lots, end)
   leftovers_are_bounded(job, other.scrap, level)
   prove end < scrap_steps(other) <= steps_of(job, lots)
-  prove gold_at(job, lots, end) == gold_before(job, lots, end)
-  next_step_is_rich(job, lots, end)
+  prove gold_at(job, lots, size, end) == gold_before(job, lots, end)
+  next_step_is_rich(job, lots, size, end)
   own_fineness_fits(job, lots, end)
   no_gold_past_the_scrap(job, lots, steps_of(job, lots))
   prove total_gold(job, other) >= gold_before(job, lots, end) + level * (scrap_steps(other) - end)
 }
 
-proof fn scrap_comes_first(job: Job, lots: [Lot], end: Int, portions: [Portion]) {
-  require is_permutation(lots, job.scrap), is_poorest_first(lots), 0 <= end < job.melt_steps()
-  require gold_at(job, lots, end) >= job.melt_steps() * job.target
+proof fn scrap_comes_first(job: Job, lots: [Lot], size: Steps, end: Int, portions: [Portion]) {
+  require is_permutation(lots, job.scrap), is_poorest_first(lots), 0 <= end < size
+  require gold_at(job, lots, size, end) >= size * job.target
   require takes_all_before(job, lots, end, portions)
   claim every portion in portions {
     if leaves_a_step(job, portion) {
@@ -368,10 +374,10 @@ proof fn scrap_comes_first(job: Job, lots: [Lot], end: Int, portions: [Portion])
 
   claim every other: Mix {
     if is_on_hand(job, other) and scrap_steps(other) > min(end, steps_of(job, lots)) {
-      total_gold(job, other) > gold_at(job, lots, end)
+      total_gold(job, other) > gold_at(job, lots, size, end)
     }
   } by {
-    more_scrap_has_more_gold(job, lots, end, other)
+    more_scrap_has_more_gold(job, lots, size, end, other)
   }
 
   prove every i in 0..portions.size {
@@ -380,6 +386,6 @@ proof fn scrap_comes_first(job: Job, lots: [Lot], end: Int, portions: [Portion])
     }
   } by {
     later_lots_are_no_poorer(job, lots, end, i)
-    next_step_is_rich(job, lots, end)
+    next_step_is_rich(job, lots, size, end)
   }
 }
