@@ -29,14 +29,21 @@ fn main() -> u8 {
   claim before report.recipe(job, mix) {
     every cli.read<Options>(_, _, _, _, _) returned given {
       every meant: Int {
-        if means_target(given.karat, meant) { total_gold(job, mix) >= total_steps(mix) * meant }
+        if means_target(given.karat, meant) {
+          total_gold(job, mix) >= total_steps(job, mix) * meant
+        }
       }
     }
   }
 
-  // Rounding up to the scale never doubles the weight that was asked for, and a job gets no answer
-  // unless its weight is a step or more.
-  claim before report.recipe(job, mix) { total_steps(mix) * job.step.units < 2 * job.weight.units }
+  // With no pieces, rounding up to the scale never doubles the weight that was asked for. A job
+  // gets no answer unless its weight is a step or more.
+  claim before report.recipe(job, mix) {
+    if job.pieces.is_empty() {
+      total_steps(job, mix) * job.step.units < 2 * job.weight.units
+    }
+  }
+
   claim before recipes.plan(job) { job.weight >= job.step }
 
   // A recipe is printed whole and by itself, or else the exit code says that it was lost.

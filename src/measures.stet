@@ -7,7 +7,8 @@ part proofs/measures
 pub type Millionths = Decimal(6)
 
 // A weight in whatever unit the scale reads. The limit keeps the sum of two inside a Decimal.
-pub type Weight = Millionths where 0 <= it <= 1_000_000_000_000
+pub type Weight = Millionths where 0 <= it <= max_weight
+pub const max_weight: Millionths = 1_000_000_000_000
 pub type PositiveWeight = Weight where it > 0
 
 // Gold's share of a metal, in millionths of a karat. Both 14k and 585 parts per thousand are whole

@@ -5,12 +5,19 @@
 // from poorest to richest, then a melt's worth of fine gold. Any stretch of the row that's as long
 // as the melt is a mix. Sliding it along makes it richer, and the recipe is the first stretch that
 // reaches the target. So fine gold and master alloy go in only where the scrap can't do their job.
-import ./measures { Fineness, PositiveWeight, Weight }
+//
+// Pieces aren't in the row, since they all go in. They decide how long the stretch is, and how much
+// gold it needs.
+import ./measures { Fineness, PositiveWeight, Weight, max_weight }
 
 part proofs/recipes
 
 pub type Target = Fineness where it > 0
 pub data Lot { weight: Weight, fineness: Fineness }
+
+// A piece goes in whole, so it weighs a whole number of steps.
+pub type PieceSteps = Int where it > 0
+pub data Piece { steps: PieceSteps, fineness: Fineness }
 
 // What the goldsmith wants, and what there is to make it from.
 pub data Job {
@@ -19,36 +26,65 @@ pub data Job {
   step: PositiveWeight,
   fine_gold: Fineness,
   scrap: List<Lot>,
+  pieces: List<Piece> = [],
 }
 
 pub type Steps = Int where it >= 0
 pub data Portion { lot: Lot, steps: Steps }
 
-// `scrap` has a portion for every lot, used or not, with the poorest first.
+// What's added to the job's pieces. `scrap` has a portion for every lot, used or not, with the
+// poorest first.
 pub data Mix { master_alloy: Steps, scrap: List<Portion>, fine_gold: Steps }
 
-// Even the richest mix of the job's weight is below its target.
-pub data Unreachable { richest: Mix }
+pub type Refusal =
+  | too_poor(richest: Mix)  // There are no pieces, and even the richest mix is below the target.
+  | too_little              // The pieces and the scrap that's pure enough don't make the weight.
+  | too_heavy               // With the pieces in it, the melt would weigh over a trillion.
 
 // The terms that the claims use. They share no arithmetic with the code.
+pub spec fn piece_steps(job: Job) -> Int { job.pieces.sum(piece => piece.steps) }
+pub spec fn piece_gold(job: Job) -> Int { job.pieces.sum(piece => piece.steps * piece.fineness) }
 pub spec fn scrap_steps(mix: Mix) -> Int { mix.scrap.sum(portion => portion.steps) }
-pub spec fn total_steps(mix: Mix) -> Int { mix.master_alloy + scrap_steps(mix) + mix.fine_gold }
+pub spec fn added_steps(mix: Mix) -> Int { mix.master_alloy + scrap_steps(mix) + mix.fine_gold }
 
-pub spec fn total_gold(job: Job, mix: Mix) -> Int {
+pub spec fn added_gold(job: Job, mix: Mix) -> Int {
   mix.scrap.sum(portion => portion.steps * portion.lot.fineness) + mix.fine_gold * job.fine_gold
 }
 
+// These are of the whole melt, which has every piece once.
+pub spec fn total_steps(job: Job, mix: Mix) -> Int { piece_steps(job) + added_steps(mix) }
+pub spec fn total_gold(job: Job, mix: Mix) -> Int { piece_gold(job) + added_gold(job, mix) }
+
+// The gold that `size` steps have to add to the pieces, for the whole melt to reach the target.
+spec fn needed_gold(job: Job, size: Int) -> Int {
+  (piece_steps(job) + size) * job.target - piece_gold(job)
+}
+
 pub spec fn is_pure_enough(job: Job, mix: Mix) -> Bool {
-  total_gold(job, mix) >= total_steps(mix) * job.target
+  total_gold(job, mix) >= total_steps(job, mix) * job.target
 }
 
 pub spec fn is_heavy_enough(job: Job, mix: Mix) -> Bool {
-  total_steps(mix) * job.step.units >= job.weight.units
+  total_steps(job, mix) * job.step.units >= job.weight.units
 }
 
-// The mix is heavy enough, and less than one step over.
+// The pieces' own gold couldn't make a melt that's one step heavier.
+pub spec fn thins_the_pieces(job: Job, mix: Mix) -> Bool {
+  piece_gold(job) < (total_steps(job, mix) + 1) * job.target
+}
+
+pub spec fn is_over_a_trillion(job: Job, mix: Mix) -> Bool {
+  total_steps(job, mix) * job.step.units > 1_000_000_000_000 * 1_000_000
+}
+
+// The mix is heavy enough. With no pieces, it's less than one step over.
 pub spec fn is_the_weight(job: Job, mix: Mix) -> Bool {
-  is_heavy_enough(job, mix) and (total_steps(mix) - 1) * job.step.units < job.weight.units
+  is_heavy_enough(job, mix)
+    and if job.pieces.is_empty() {
+      (total_steps(job, mix) - 1) * job.step.units < job.weight.units
+    } else {
+      thins_the_pieces(job, mix) and not is_over_a_trillion(job, mix)
+    }
 }
 
 // The mix draws on each of the job's lots once, and for no more than it weighs.
@@ -67,13 +103,13 @@ pub spec fn would_do(job: Job, mix: Mix) -> Bool {
 
 // `mix` has at least as much gold for its weight as `other` has.
 pub spec fn is_as_rich_as(job: Job, mix: Mix, other: Mix) -> Bool {
-  total_gold(job, mix) * total_steps(other) >= total_gold(job, other) * total_steps(mix)
+  total_gold(job, mix) * total_steps(job, other) >= total_gold(job, other) * total_steps(job, mix)
 }
 
 // No mix that's on hand, and weighs `lightest` millionths or more, is richer than `mix`.
 pub spec fn is_richest_from(job: Job, mix: Mix, lightest: Int) -> Bool {
   every other: Mix {
-    if is_on_hand(job, other) and total_steps(other) * job.step.units >= lightest {
+    if is_on_hand(job, other) and total_steps(job, other) * job.step.units >= lightest {
       is_as_rich_as(job, mix, other)
     }
   }
@@ -89,20 +125,67 @@ pub spec fn pure_weight(job: Job, lots: [Lot]) -> Int {
   lots.sum(lot => if lot.fineness >= job.target { lot.weight.units } else { 0 })
 }
 
-// The steps in the melt. A weight that falls between two steps is rounded up.
-pub fn Job.melt_steps(self) -> Steps { @weight.units.ceil_div(@step.units) }
+// The job has to be refused, and for this reason.
+pub spec fn is_true_reason(job: Job, why: Refusal) -> Bool {
+  match why {
+    // The mix that's named could be made, and none that's heavy enough is richer.
+    :too_poor(richest) => job.pieces.is_empty()
+      and is_on_hand(job, richest)
+      and is_the_weight(job, richest)
+      and not is_pure_enough(job, richest)
+      and is_richest_from(job, richest, job.weight.units)
+      and lacks_pure_metal(job)
+    :too_little => not job.pieces.is_empty() and lacks_pure_metal(job)
+    :too_heavy => not job.pieces.is_empty() and every other: Mix {
+      if would_do(job, other) and thins_the_pieces(job, other) { is_over_a_trillion(job, other) }
+    }
+  }
+}
+
+// The weight can't be made without some metal, besides the pieces, that's below the target.
+pub spec fn lacks_pure_metal(job: Job) -> Bool {
+  job.fine_gold < job.target
+    and (piece_steps(job) + pure_steps(job, job.scrap)) * job.step.units < job.weight.units
+}
+
+// The steps that were asked for. A weight that falls between two steps is rounded up.
+fn Job.asked_steps(self) -> Steps { @weight.units.ceil_div(@step.units) }
 
 // The steps that can be weighed out of a lot. What's left below a step stays on the bench.
 fn Job.steps_in(self, lot: Lot) -> Steps { lot.weight.units / @step.units }
 
-// The gold in a mix, as its steps times their fineness.
-pub fn Job.gold_in(self, mix: Mix) -> i128 {
-  proved require is_the_weight(self, mix)
-  claim result == total_gold(self, mix)
+fn Job.steps_in_pieces(self) -> i128 {
+  claim result == piece_steps(self)
+
+  var steps: i128 = 0
+  for piece in @pieces { steps += piece.steps }
+  steps
+}
+
+// Gold is counted as steps times their fineness.
+fn Job.gold_in_pieces(self) -> i128 {
+  proved require piece_steps(self) <= max_weight.units
+  claim result == piece_gold(self)
+  claim 0 <= result <= piece_steps(self) * 24_000_000
+
+  var gold: i128 = 0
+  for at, piece in @pieces {
+    invariant 0 <= gold <= @pieces[..at].sum(each => each.steps) * 24_000_000
+
+    gold += i128(piece.steps) * piece.fineness
+  }
+
+  gold
+}
+
+fn Job.gold_added_by(self, mix: Mix) -> i128 {
+  proved require added_steps(mix) <= max_weight.units
+  claim result == added_gold(self, mix)
+  claim 0 <= result <= added_steps(mix) * 24_000_000
 
   var gold = i128(mix.fine_gold) * @fine_gold
   for at, portion in mix.scrap {
-    invariant gold <= (mix.fine_gold + mix.scrap[..at].sum(each => each.steps)) * 24_000_000
+    invariant 0 <= gold <= (mix.fine_gold + mix.scrap[..at].sum(each => each.steps)) * 24_000_000
 
     gold += i128(portion.steps) * portion.lot.fineness
   }
@@ -110,10 +193,43 @@ pub fn Job.gold_in(self, mix: Mix) -> i128 {
   gold
 }
 
-fn Job.is_met_by(self, mix: Mix) -> Bool {
-  proved require is_the_weight(self, mix)
+// The gold that `size` steps have to add to the pieces. It's below 0 if they have gold to spare.
+fn Job.gold_to_add(self, size: Steps) -> i128 {
+  proved require piece_steps(self) <= max_weight.units
+  claim result == needed_gold(self, size)
 
-  @gold_in(mix) >= i128(@melt_steps()) * @target
+  (@steps_in_pieces() + size) * @target - @gold_in_pieces()
+}
+
+pub fn Job.steps_in_melt(self, mix: Mix) -> Steps {
+  proved require is_the_weight(self, mix)
+  claim result == total_steps(self, mix)
+
+  Int(@steps_in_pieces())
+    + mix.master_alloy
+    + mix.scrap.sum(portion => portion.steps)
+    + mix.fine_gold
+}
+
+pub fn Job.gold_in_melt(self, mix: Mix) -> i128 {
+  proved require is_the_weight(self, mix)
+  claim result == total_gold(self, mix)
+
+  @gold_in_pieces() + @gold_added_by(mix)
+}
+
+// How many steps go into the melt besides the pieces.
+fn Job.steps_to_add(self) -> Steps {
+  if @pieces.is_empty() { return @asked_steps() }
+
+  most = max_weight.units / @step.units
+  pieces = @steps_in_pieces()
+  if pieces > most { fail Refusal.too_heavy }
+
+  thinned = @gold_in_pieces() / @target
+  melt = max(max(thinned, @asked_steps()), pieces)
+  if melt > most { fail Refusal.too_heavy }
+  Int(melt - pieces)
 }
 
 // How many steps of a metal that has `available` lie before `position`, counting from its start.
@@ -123,8 +239,8 @@ fn steps_before(position: i128, available: Steps) -> Steps { Int(position.clamp(
 fn Job.mix_at(self, lots: [Lot], size: Steps, end: i128) -> Mix {
   claim result.scrap.map(portion => portion.lot) == lots
   claim every portion in result.scrap { portion.steps <= @steps_in(portion.lot) }
-  claim if 0 <= end <= steps_of(self, lots) + size { total_steps(result) == size }
-  claim total_gold(self, result) == gold_at(self, lots, size, end)
+  claim if 0 <= end <= steps_of(self, lots) + size { added_steps(result) == size }
+  claim added_gold(self, result) == gold_at(self, lots, size, end)
   claim result.fine_gold == within(end - steps_of(self, lots), size)
   claim result.master_alloy == size - within(end, size)
   claim if end <= size { takes_all_before(self, lots, end, result.scrap) }
@@ -163,6 +279,39 @@ fn Job.richest_end(self, lots: [Lot], size: Steps) -> i128 {
   all_scrap + max(size - purer_scrap, 0)
 }
 
+// Where the first stretch ends that has `needed` gold. The richest one has to have that much.
+fn Job.first_end(self, lots: [Lot], size: Steps, needed: i128) -> i128 {
+  // If no gold is needed, scrap that has none still goes in before master alloy.
+  if needed <= 0 { return min(@gold_free_steps(lots), size) }
+
+  // The stretch that ends at 0 is all master alloy, so it has no gold.
+  var too_poor: i128 = 0, rich_enough = @richest_end(lots, size)
+  while rich_enough - too_poor > 1 {
+    invariant 0 <= too_poor < rich_enough <= @richest_end(lots, size)
+
+    // The search ends on two neighboring stretches, of which only the second has enough gold.
+    invariant gold_at(self, lots, size, too_poor) < needed
+    invariant gold_at(self, lots, size, rich_enough) >= needed
+
+    middle = too_poor + (rich_enough - too_poor) / 2
+    is_enough = @gold_added_by(@mix_at(lots, size, middle)) >= needed
+    if is_enough { rich_enough = middle } else { too_poor = middle }
+  }
+
+  proof sliding_adds_one_step(self, lots, size, too_poor)
+  proof more_fine_gold_is_needed(self, lots, size, too_poor)
+  rich_enough
+}
+
+fn Job.gold_free_steps(self, lots: [Lot]) -> i128 {
+  var steps: i128 = 0
+  for lot in lots {
+    if lot.fineness == 0 { steps += @steps_in(lot) }
+  }
+
+  steps
+}
+
 pub fn plan(job: Job) -> Mix {
   claim never panics
   claim terminates
@@ -173,39 +322,34 @@ pub fn plan(job: Job) -> Mix {
 
   // The gold beyond the target weighs less than one step.
   claim if succeeds {
-    total_gold(job, result) - total_steps(result) * job.target < 24_000_000
+    total_gold(job, result) - total_steps(job, result) * job.target < 24_000_000
   }
 
-  // A job is refused only if no mix would do, even a heavier one.
-  claim if fails {
+  // A job is refused only if no mix would do, even a heavier one, or if the melt is too heavy.
+  claim if fails and not fails Refusal.too_heavy {
     every other: Mix { not would_do(job, other) }
   }
 
-  // The mix that a refusal names could be made, and none that's heavy enough is richer.
-  claim if fails Unreachable { richest } {
-    is_on_hand(job, richest) and is_the_weight(job, richest) and not is_pure_enough(job, richest)
-  }
+  claim if fails Refusal(why) { is_true_reason(job, why) }
 
-  claim if fails Unreachable { richest } { is_richest_from(job, richest, job.weight.units) }
-
-  // The reasons for a refusal are true.
-  claim if fails { job.fine_gold < job.target }
-  claim if fails {
-    pure_steps(job, job.scrap) * job.step.units < job.weight.units
-  }
-
-  // No mix that would do has less fine gold.
+  // No mix that would do has less fine gold. With pieces, that's among mixes of the same weight.
   claim if succeeds {
     every other: Mix {
-      if would_do(job, other) { other.fine_gold >= result.fine_gold }
+      if would_do(job, other)
+          and (job.pieces.is_empty() or total_steps(job, other) == total_steps(job, result)) {
+        other.fine_gold >= result.fine_gold
+      }
     }
   }
 
-  // Scrap that stays on the bench while master alloy goes in is richer than the target, and no fine
-  // gold goes in then.
+  // If scrap stays on the bench while master alloy goes in, no fine gold goes in. With no pieces,
+  // that scrap is richer than the target.
   claim if succeeds and result.master_alloy > 0 {
     every portion in result.scrap {
-      if leaves_a_step(job, portion) { portion.lot.fineness > job.target and result.fine_gold == 0 }
+      if leaves_a_step(job, portion) {
+        portion.lot.fineness > (if job.pieces.is_empty() { job.target } else { 0 })
+          and result.fine_gold == 0
+      }
     }
   }
 
@@ -219,32 +363,18 @@ pub fn plan(job: Job) -> Mix {
   }
 
   lots = job.scrap.sorted_by(lot => lot.fineness)
-  size = job.melt_steps()
+  size = job.steps_to_add()
+  needed = job.gold_to_add(size)
 
   richest_end = job.richest_end(lots, size)
   richest = job.mix_at(lots, size, richest_end)
-  if not job.is_met_by(richest) {
+  if job.gold_added_by(richest) < needed {
     proof nothing_beats_the_richest(job, lots, size, richest_end)
-    fail Unreachable { richest }
+    fail if job.pieces.is_empty() { Refusal.too_poor(richest) } else { Refusal.too_little }
   }
 
-  // The stretch that ends at 0 is all master alloy, which is below any target.
-  var too_poor: i128 = 0, rich_enough = richest_end
-  while rich_enough - too_poor > 1 {
-    invariant 0 <= too_poor < rich_enough <= richest_end
-
-    // The search ends on two neighboring stretches, of which only the second reaches the target.
-    invariant gold_at(job, lots, size, too_poor) < size * job.target
-    invariant gold_at(job, lots, size, rich_enough) >= size * job.target
-
-    middle = too_poor + (rich_enough - too_poor) / 2
-    is_met = job.is_met_by(job.mix_at(lots, size, middle))
-    if is_met { rich_enough = middle } else { too_poor = middle }
-  }
-
-  proof sliding_adds_one_step(job, lots, size, too_poor)
-  proof more_fine_gold_is_needed(job, lots, size, too_poor)
-  mix = job.mix_at(lots, size, rich_enough)
-  proof if mix.master_alloy > 0 { scrap_comes_first(job, lots, size, rich_enough, mix.scrap) }
+  end = job.first_end(lots, size, needed)
+  mix = job.mix_at(lots, size, end)
+  proof if mix.master_alloy > 0 { scrap_comes_first(job, lots, size, end, mix.scrap) }
   mix
 }

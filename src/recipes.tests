@@ -51,8 +51,8 @@ test "a weight between two steps is rounded up" {
 
 test "scrap that's purer than the fine gold can reach a karat that the fine gold can't" {
   expect amounts(job_for(24, [lot(10, "24k"), lot(5, "22k")])) == [0, 0, 1000, 0]
-  expect plan(job_for(24, [lot(9.99, "24k")])) fails Unreachable { .. }
-  expect plan(job_for(24)) fails Unreachable { .. }
+  expect plan(job_for(24, [lot(9.99, "24k")])) fails :too_poor(_)
+  expect plan(job_for(24)) fails :too_poor(_)
 }
 
 test "the largest weights on the finest scale" {
@@ -66,6 +66,43 @@ test "the largest weights on the finest scale" {
   }
 
   expect amounts(job).last_items(2) == [500_000_000_000_000_000, 500_000_000_000_000_000]
+}
+
+fn piece(steps: PieceSteps, karat: Int) -> Piece { Piece { steps, fineness: karat * 1_000_000 } }
+
+test "the rest of the melt makes up for what the pieces lack, or have to spare" {
+  expect amounts(Job { ..job_for(18), pieces: [piece(200, 9)] }) == [124, 676]
+  expect amounts(Job { ..job_for(14, [lot(50, "14k")]), pieces: [piece(200, 21)] }) == [100, 700, 0]
+}
+
+test "pieces that weigh more than was asked for all go in" {
+  expect amounts(Job { ..job_for(18), pieces: [piece(700, 18), piece(800, 18)] }) == [0, 0]
+}
+
+test "rich pieces are thinned as far as their gold goes, with scrap of 0k before master alloy" {
+  job = Job { ..job_for(18), pieces: [piece(1000, 22)] }
+  expect amounts(Job { ..job, scrap: [lot(5, "9k")] }) == [222, 0, 0]
+  expect amounts(Job { ..job, scrap: [lot(5, "9k"), lot(1, "0k")] }) == [122, 100, 0, 0]
+  expect amounts(Job { ..job, scrap: [lot(5, "9k"), lot(5, "0k")] }) == [0, 222, 0, 0]
+}
+
+test "pure pieces and scrap may be too little for the weight" {
+  job = Job { ..job_for(24), pieces: [piece(600, 24)] }
+  expect amounts(Job { ..job, scrap: [lot(4, "24k")] }) == [0, 400, 0]
+  expect plan(Job { ..job, scrap: [lot(3.99, "24k")] }) fails :too_little
+}
+
+test "a melt with pieces may weigh a trillion, and no more" {
+  job = Job { ..job_for(12), step: 1, pieces: [piece(500_000_000_000, 24)] }
+  expect amounts(job) == [500_000_000_000, 0]
+  expect plan(Job { ..job, pieces: job.pieces + [piece(1, 12)] }) fails :too_heavy
+  expect plan(Job { ..job, pieces: List.filled(20, piece(Int.max_value(), 24)) }) fails :too_heavy
+  expect plan(Job {
+    ..job,
+    weight: 1_000_000_000_000,
+    step: 3,
+    pieces: [piece(1, 12)],
+  }) fails :too_heavy
 }
 
 // Jobs small enough to try every mix, in whole karats and whole units of weight.
@@ -129,7 +166,7 @@ test "agrees with a search of every mix" (
   }
 
   least = least_fine_gold(weight, karat, step, fine_karat, lots) else {
-    expect plan(job) fails Unreachable { .. }
+    expect plan(job) fails :too_poor(_)
     return
   }
 

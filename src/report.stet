@@ -5,8 +5,8 @@ import ./measures {
   weight_text,
 }
 import ./recipes {
-  Job, Mix, Portion, Steps, Unreachable, is_on_hand, is_pure_enough, is_richest_from, is_the_weight,
-  pure_steps, pure_weight, total_gold, total_steps,
+  Job, Mix, Portion, Refusal, Steps, is_on_hand, is_pure_enough, is_richest_from, is_the_weight,
+  is_true_reason, pure_steps, pure_weight, total_gold, total_steps,
 }
 
 // One line of the table, as it's printed.
@@ -39,18 +39,23 @@ pub fn recipe(job: Job, mix: Mix) -> Text {
   }
 
   ingredients = unicode.format_table(cells, [:left, :right, :right, :right, :right])
-  "{ingredients}\nWeight: {weight_summary(job)}\nPurity: {purity_summary(job, mix)}\n"
+  "{ingredients}\nWeight: {weight_summary(job, mix)}\nPurity: {purity_summary(job, mix)}\n"
 }
 
-// Fine gold never runs out, so a refusal always means that it's below the target.
-pub fn refusal(job: Job, why: Unreachable) -> Text {
-  proved require is_the_weight(job, why.richest),
-    is_richest_from(job, why.richest, job.weight.units)
-  proved require pure_steps(job, job.scrap) * job.step.units < job.weight.units
+pub fn refusal(job: Job, why: Refusal) -> Text {
+  proved require is_true_reason(job, why)
 
   wanted = "{weight_text(job.weight, job.step)} of {karat_text(job.target)}"
-  reason = "the fine gold is only {karat_text(job.fine_gold)}, and {scrap_reason(job)}"
-  "can't make {wanted}: {reason}. {richest_sentence(job, why.richest)}"
+  fine_gold = karat_text(job.fine_gold)
+  reason = match why {
+    :too_poor(richest) =>
+      "the fine gold is only {fine_gold}, and {scrap_reason(job)}. {richest_sentence(job, richest)}"
+    :too_little => "the fine gold is only {fine_gold}, and the pieces and the weighable scrap "
+      + "that's pure enough don't come to that weight."
+    :too_heavy => "with the pieces in it, the melt would weigh over a trillion."
+  }
+
+  "can't make {wanted}: {reason}"
 }
 
 // What a goldsmith takes each statement about the scrap to mean. Other words count as false.
@@ -85,7 +90,7 @@ fn richest_sentence(job: Job, richest: Mix) -> Text {
   claim any lightest: Text {
     result == "The richest weighable mix of {lightest} or more is {purity_text(job, richest)}."
       and millionths_in(lightest.bytes) is some(weight)
-      and weight <= total_steps(richest) * job.step.units
+      and weight <= total_steps(job, richest) * job.step.units
       and is_richest_from(job, richest, weight)
   }
 
@@ -108,7 +113,7 @@ fn rows(job: Job, mix: Mix) -> List<Row> {
   // The rules hold for a goldsmith who has only the table to go by.
   claim gold_in(result) >= weight_in(result) * job.target
   claim job.weight.units <= weight_in(result) < job.weight.units + job.step.units
-  claim weight_in(result) == job.melt_steps() * job.step.units
+  claim weight_in(result) == total_steps(job, mix) * job.step.units
   claim every row in result { amount_in(row) >= 0 and amount_in(row) % job.step.units == 0 }
   claim every row in result[..lots] { amount_in(row) <= (millionths_in(row.on_hand.bytes) else -1) }
 
@@ -126,7 +131,7 @@ fn rows(job: Job, mix: Mix) -> List<Row> {
 
   listed.push(row_for(job, "Fine gold", job.fine_gold, "", mix.fine_gold))
   listed.push(row_for(job, "Master alloy", 0, "", mix.master_alloy))
-  prove weight_in(listed) == total_steps(mix) * job.step.units
+  prove weight_in(listed) == total_steps(job, mix) * job.step.units
   prove gold_in(listed) == total_gold(job, mix) * job.step.units
   listed
 }
@@ -145,9 +150,10 @@ fn row_for(job: Job, name: Str, fineness: Fineness, on_hand: Str, steps: Steps) 
 
 fn weight_of(job: Job, steps: Steps) -> Millionths { Millionths.units(steps * job.step.units) }
 
-fn weight_summary(job: Job) -> Text {
-  spec melt = job.melt_steps() * job.step.units
+fn weight_summary(job: Job, mix: Mix) -> Text {
+  spec melt = total_steps(job, mix) * job.step.units
 
+  proved require is_the_weight(job, mix)
   claim if melt == job.weight.units {
     any figure: Text {
       result == "{figure}, exactly the target" and millionths_in(figure.bytes) == melt
@@ -160,14 +166,14 @@ fn weight_summary(job: Job) -> Text {
     }
   }
 
-  total = weight_of(job, job.melt_steps())
+  total = weight_of(job, job.steps_in_melt(mix))
   shown = weight_text(total, job.step)
   if total == job.weight { return "{shown}, exactly the target" }
   "{shown}, which is {weight_text(total - job.weight, job.step)} over the target"
 }
 
 fn purity_summary(job: Job, mix: Mix) -> Text {
-  spec excess_gold = total_gold(job, mix) - total_steps(mix) * job.target
+  spec excess_gold = total_gold(job, mix) - total_steps(job, mix) * job.target
 
   proved require is_the_weight(job, mix), is_pure_enough(job, mix)
   claim if excess_gold == 0 {
@@ -177,15 +183,17 @@ fn purity_summary(job: Job, mix: Mix) -> Text {
       karats_in(over.bytes) is some(excess)
         and 0 < excess
         and (result == "{purity_text(job, mix)}, which is {over} over the target"
-            and excess * total_steps(mix) <= excess_gold < (excess + 1000) * total_steps(mix)
+            and excess * total_steps(job, mix)
+              <= excess_gold
+              < (excess + 1000) * total_steps(job, mix)
           or result == "{purity_text(job, mix)}, which is less than {over} over the target"
             and excess <= 1000
-            and excess_gold < excess * total_steps(mix))
+            and excess_gold < excess * total_steps(job, mix))
     }
   }
 
   shown = purity_text(job, mix)
-  if job.gold_in(mix) == i128(job.melt_steps()) * job.target {
+  if job.gold_in_melt(mix) == i128(job.steps_in_melt(mix)) * job.target {
     return "{shown}, exactly the target"
   }
 
@@ -203,7 +211,7 @@ fn purity_text(job: Job, mix: Mix) -> Text {
     result == "{karat} ({parts} fine)"
       and karats_in(karat.bytes) is some(shown)
       and is_fair_karat(job, mix, shown)
-      and is_per_thousand_of(parts.bytes, total_gold(job, mix) / total_steps(mix))
+      and is_per_thousand_of(parts.bytes, total_gold(job, mix) / total_steps(job, mix))
   }
 
   "{karat_text(shown_fineness(job, mix))} ({per_thousand_text(fineness_of(job, mix))} fine)"
@@ -212,21 +220,21 @@ fn purity_text(job: Job, mix: Mix) -> Text {
 // This rounds down.
 fn fineness_of(job: Job, mix: Mix) -> Fineness {
   proved require is_the_weight(job, mix)
-  claim result == total_gold(job, mix) / total_steps(mix)
+  claim result == total_gold(job, mix) / total_steps(job, mix)
 
-  Int(job.gold_in(mix) / job.melt_steps())
+  Int(job.gold_in_melt(mix) / job.steps_in_melt(mix))
 }
 
 // The karat is never too high, is less than 0.001k too low, and is on the mix's side of the target.
 spec fn is_fair_karat(job: Job, mix: Mix, shown: Int) -> Bool {
-  shown * total_steps(mix) <= total_gold(job, mix) < (shown + 1000) * total_steps(mix)
+  shown * total_steps(job, mix) <= total_gold(job, mix) < (shown + 1000) * total_steps(job, mix)
     and (shown >= job.target) == is_pure_enough(job, mix)
 }
 
 fn shown_fineness(job: Job, mix: Mix) -> Fineness {
   proved require is_the_weight(job, mix)
   claim is_fair_karat(job, mix, result)
-  claim total_gold(job, mix) < (result + last_place(job)) * total_steps(mix)
+  claim total_gold(job, mix) < (result + last_place(job)) * total_steps(job, mix)
 
   fineness = fineness_of(job, mix)
   fineness - fineness % last_place(job)

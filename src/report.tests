@@ -69,9 +69,10 @@ test "a refusal adds up more pure scrap than an Int holds" {
   expect answer(job).contains("falls short when it's weighed in whole scale steps")
 }
 
-test "the karat that's shown is on the same side of the target as the mix" (job: Job) {
+test "the karat that's shown is on the same side of the target as the mix" (drawn: Job) {
+  job = if each(true, false) { drawn } else { Job { ..drawn, pieces: [] } }
   mix = recipes.plan(job) catch e {
-    expect shown_fineness(job, e.richest) < job.target
+    if e is :too_poor(richest) { expect shown_fineness(job, richest) < job.target }
     return
   }
 

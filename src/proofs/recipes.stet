@@ -151,8 +151,8 @@ proof fn portions_are_bounded(job: Job, portions: [Portion], level: Int) {
 
 proof fn mix_is_bounded(job: Job, lots: [Lot], mix: Mix, level: Int) {
   require is_permutation(lots, job.scrap), is_on_hand(job, mix), level >= 0
-  claim total_gold(job, mix)
-    <= level * total_steps(mix)
+  claim added_gold(job, mix)
+    <= level * added_steps(mix)
       + gold_above(job, lots, level)
       + mix.fine_gold * (job.fine_gold - level)
 
@@ -164,7 +164,7 @@ proof fn mix_is_bounded(job: Job, lots: [Lot], mix: Mix, level: Int) {
 proof fn falls_short_too(job: Job, lots: [Lot], size: Steps, end: Int, level: Int, other: Mix) {
   spec fine_steps = end - steps_of(job, lots)
 
-  require size == job.melt_steps()
+  require size == job.asked_steps()
   require is_permutation(lots, job.scrap), 0 <= fine_steps <= size
   require level >= 0,
     fits(job, lots, end - size, level),
@@ -221,23 +221,23 @@ proof fn pure_scrap_is_above(job: Job, lots: [Lot], level: Int) {
 
 // A heavier mix only spreads the gold above the level more thinly.
 proof fn is_no_richer(job: Job, lots: [Lot], size: Steps, level: Int, gold: Int, other: Mix) {
-  require size == job.melt_steps()
+  require size == job.asked_steps()
   require is_permutation(lots, job.scrap), is_on_hand(job, other), is_heavy_enough(job, other)
   require level >= job.fine_gold, gold == level * size + gold_above(job, lots, level)
   require gold < size * job.target
 
-  claim gold * total_steps(other) >= total_gold(job, other) * size
+  claim gold * added_steps(other) >= added_gold(job, other) * size
   claim not is_pure_enough(job, other)
 
   above = gold_above(job, lots, level)
-  steps = total_steps(other)
+  steps = added_steps(other)
   mix_is_bounded(job, lots, other, level)
   prove above >= 0 and steps >= size and level < job.target
-  prove total_gold(job, other) * size <= (level * steps + above) * size
+  prove added_gold(job, other) * size <= (level * steps + above) * size
 }
 
 proof fn nothing_beats_the_richest(job: Job, lots: [Lot], size: Steps, end: Int) {
-  require size == job.melt_steps()
+  require size == job.asked_steps()
   require is_permutation(lots, job.scrap), is_poorest_first(lots)
   require end == steps_of(job, lots) + max(size - purer_steps(job, lots), 0)
   require gold_at(job, lots, size, end) < size * job.target
@@ -245,7 +245,7 @@ proof fn nothing_beats_the_richest(job: Job, lots: [Lot], size: Steps, end: Int)
   claim job.fine_gold < job.target and pure_steps(job, job.scrap) < size
   claim every other: Mix {
     if is_on_hand(job, other) and is_heavy_enough(job, other) {
-      gold_at(job, lots, size, end) * total_steps(other) >= total_gold(job, other) * size
+      gold_at(job, lots, size, end) * added_steps(other) >= added_gold(job, other) * size
         and not is_pure_enough(job, other)
     }
   } by {
@@ -266,7 +266,7 @@ proof fn nothing_beats_the_richest(job: Job, lots: [Lot], size: Steps, end: Int)
 }
 
 proof fn more_fine_gold_is_needed(job: Job, lots: [Lot], size: Steps, end: Int) {
-  require size == job.melt_steps()
+  require size == job.asked_steps()
   require is_permutation(lots, job.scrap), is_poorest_first(lots)
   require end < steps_of(job, lots) + max(size - purer_steps(job, lots), 0)
   require gold_at(job, lots, size, end) < size * job.target
@@ -350,7 +350,7 @@ proof fn more_scrap_has_more_gold(job: Job, lots: [Lot], size: Steps, end: Int, 
   require is_permutation(lots, job.scrap), is_poorest_first(lots), 0 <= end < size
   require gold_at(job, lots, size, end) >= size * job.target
   require is_on_hand(job, other), scrap_steps(other) > min(end, steps_of(job, lots))
-  claim total_gold(job, other) > gold_at(job, lots, size, end)
+  claim added_gold(job, other) > gold_at(job, lots, size, end)
 
   level = fineness_at(job, lots, end)
   leftovers_are_bounded(job, other.scrap, level)
@@ -359,7 +359,7 @@ proof fn more_scrap_has_more_gold(job: Job, lots: [Lot], size: Steps, end: Int, 
   next_step_is_rich(job, lots, size, end)
   own_fineness_fits(job, lots, end)
   no_gold_past_the_scrap(job, lots, steps_of(job, lots))
-  prove total_gold(job, other) >= gold_before(job, lots, end) + level * (scrap_steps(other) - end)
+  prove added_gold(job, other) >= gold_before(job, lots, end) + level * (scrap_steps(other) - end)
 }
 
 proof fn scrap_comes_first(job: Job, lots: [Lot], size: Steps, end: Int, portions: [Portion]) {
@@ -374,7 +374,7 @@ proof fn scrap_comes_first(job: Job, lots: [Lot], size: Steps, end: Int, portion
 
   claim every other: Mix {
     if is_on_hand(job, other) and scrap_steps(other) > min(end, steps_of(job, lots)) {
-      total_gold(job, other) > gold_at(job, lots, size, end)
+      added_gold(job, other) > gold_at(job, lots, size, end)
     }
   } by {
     more_scrap_has_more_gold(job, lots, size, end, other)
