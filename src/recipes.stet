@@ -38,6 +38,7 @@ pub data Mix { master_alloy: Steps, scrap: List<Portion>, fine_gold: Steps }
 
 pub type Refusal =
   | too_poor(richest: Mix)  // There are no pieces, and even the richest mix is below the target.
+  | pieces_too_poor         // Nothing brings the pieces up to the target, at any weight.
   | too_little              // The pieces and the scrap that's pure enough don't make the weight.
   | too_heavy               // With the pieces in it, the melt would weigh over a trillion.
 
@@ -135,6 +136,9 @@ pub spec fn is_true_reason(job: Job, why: Refusal) -> Bool {
       and not is_pure_enough(job, richest)
       and is_richest_from(job, richest, job.weight.units)
       and lacks_pure_metal(job)
+    :pieces_too_poor => job.fine_gold <= job.target
+      and piece_gold(job) < piece_steps(job) * job.target
+      and every other: Mix { not (is_on_hand(job, other) and is_pure_enough(job, other)) }
     :too_little => not job.pieces.is_empty() and lacks_pure_metal(job)
     :too_heavy => not job.pieces.is_empty() and every other: Mix {
       if would_do(job, other) and thins_the_pieces(job, other) { is_over_a_trillion(job, other) }
@@ -218,16 +222,44 @@ pub fn Job.gold_in_melt(self, mix: Mix) -> i128 {
   @gold_in_pieces() + @gold_added_by(mix)
 }
 
-// How many steps go into the melt besides the pieces.
-fn Job.steps_to_add(self) -> Steps {
+fn steps_to_cover(shortfall: i128, gain: Int) -> i128 {
+  proved require shortfall > 0, gain > 0
+  claim 0 < result <= shortfall and (result - 1) * gain < shortfall <= result * gain
+
+  (shortfall - 1) / gain + 1
+}
+
+// The fewest steps that bring the pieces up to the target, if any do. It takes the richest metal
+// first, and each step makes up for as much as it's above the target. `lots` is poorest first.
+fn Job.steps_to_bring_up(self, lots: [Lot]) -> i128? {
+  var steps: i128 = 0, shortfall = @gold_to_add(0)
+  if shortfall <= 0 { return 0 }
+
+  for lot in reverse lots {
+    if lot.fineness <= max(@target, @fine_gold) { break }
+    gain = lot.fineness - @target
+    available = i128(@steps_in(lot))
+    if available * gain >= shortfall { return steps + steps_to_cover(shortfall, gain) }
+    steps += available
+    shortfall -= available * gain
+  }
+
+  if @fine_gold <= @target { return none }
+  steps + steps_to_cover(shortfall, @fine_gold - @target)
+}
+
+// How many steps go into the melt besides the pieces. If no mix of that weight reaches the target,
+// no heavier one does.
+fn Job.steps_to_add(self, lots: [Lot]) -> Steps {
   if @pieces.is_empty() { return @asked_steps() }
 
   most = max_weight.units / @step.units
   pieces = @steps_in_pieces()
   if pieces > most { fail Refusal.too_heavy }
 
+  to_bring_up = @steps_to_bring_up(lots) else fail Refusal.pieces_too_poor
   thinned = @gold_in_pieces() / @target
-  melt = max(max(thinned, @asked_steps()), pieces)
+  melt = max(max(thinned, @asked_steps()), pieces + to_bring_up)
   if melt > most { fail Refusal.too_heavy }
   Int(melt - pieces)
 }
@@ -320,6 +352,15 @@ pub fn plan(job: Job) -> Mix {
   claim if succeeds { is_on_hand(job, result) }
   claim if succeeds { is_the_weight(job, result) }
 
+  // No lighter melt would do, unless it leaves rich pieces less thinned than they could be.
+  claim if succeeds {
+    every other: Mix {
+      if would_do(job, other) and thins_the_pieces(job, other) {
+        total_steps(job, other) >= total_steps(job, result)
+      }
+    }
+  }
+
   // The gold beyond the target weighs less than one step.
   claim if succeeds {
     total_gold(job, result) - total_steps(job, result) * job.target < 24_000_000
@@ -363,7 +404,7 @@ pub fn plan(job: Job) -> Mix {
   }
 
   lots = job.scrap.sorted_by(lot => lot.fineness)
-  size = job.steps_to_add()
+  size = job.steps_to_add(lots)
   needed = job.gold_to_add(size)
 
   richest_end = job.richest_end(lots, size)

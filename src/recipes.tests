@@ -86,6 +86,35 @@ test "rich pieces are thinned as far as their gold goes, with scrap of 0k before
   expect amounts(Job { ..job, scrap: [lot(5, "9k"), lot(5, "0k")] }) == [0, 222, 0, 0]
 }
 
+test "poor pieces get the lightest melt that brings them up" {
+  job = Job { ..job_for(18), pieces: [piece(1000, 9)] }
+  expect amounts(job) == [0, 1501]
+
+  // Scrap makes it lighter only if it's purer than the fine gold.
+  expect amounts(Job { ..job, scrap: [lot(50, "22k")] }) == [0, 1, 1500]
+  expect amounts(Job { ..job, scrap: [lot(50, "24k")] }) == [0, 1500, 0]
+}
+
+test "scrap can bring pieces up when the fine gold can't, but only within a range of weights" {
+  job = Job { ..job_for(18, [lot(6, "22k")]), fine_gold: 17_000_000, pieces: [piece(400, 14)] }
+  expect amounts(Job { ..job, weight: 1 }) == [0, 400, 0]
+  expect amounts(Job { ..job, weight: 18 }) == [0, 600, 800]
+  expect plan(Job { ..job, weight: 18.01 }) fails :too_little
+  expect plan(Job { ..job, scrap: [lot(3.999, "22k")] }) fails :pieces_too_poor
+}
+
+test "pieces that never reach the karat aren't blamed on the weight, and the other way round" {
+  job = Job { ..job_for(24), fine_gold: 24_000_000, pieces: [piece(500, 18)] }
+  most = lot(1_000_000_000_000, "24k")
+  expect plan(job) fails :pieces_too_poor
+  expect plan(Job { ..job, scrap: [most, most] }) fails :pieces_too_poor
+
+  nearly = Job { ..job, target: 23_999_999, pieces: [piece(100_000_000, 18)] }
+  expect plan(nearly) fails :too_heavy
+  expect plan(Job { ..nearly, fine_gold: 0, scrap: List.filled(6, most) }) fails :too_heavy
+  expect plan(Job { ..nearly, fine_gold: 0, scrap: List.filled(5, most) }) fails :pieces_too_poor
+}
+
 test "pure pieces and scrap may be too little for the weight" {
   job = Job { ..job_for(24), pieces: [piece(600, 24)] }
   expect amounts(Job { ..job, scrap: [lot(4, "24k")] }) == [0, 400, 0]
@@ -182,4 +211,64 @@ test "agrees with a search of every mix" (
 
   expect weight <= total < weight + step
   expect total * karat <= gold < total * karat + step * 24
+}
+
+type SmallSteps = Int where 1 <= it <= 4
+type SmallPieces = List<(SmallSteps, SmallKarat)> where 1 <= it.size <= 3
+
+// The least fine gold in a mix that weighs `weight` and has `gold`, on a scale that reads 1.
+fn least_fine_gold_in(weight: Int, gold: Int, fine_karat: Int, choices: [Choice]) -> Int? {
+  for fine in 0..=weight {
+    if choices.any(c => c.weight + fine <= weight and c.gold + fine * fine_karat >= gold) {
+      return fine
+    }
+  }
+
+  none
+}
+
+test "with pieces, agrees with a search of every weight and every mix" (
+  weight_less_one: SmallWeight,
+  karat: SmallTarget,
+  fine_karat: SmallKarat,
+  lots: SmallLots,
+  pieces: SmallPieces,
+) {
+  job = Job {
+    weight: Weight(weight_less_one + 1),
+    target: karat * 1_000_000,
+    step: 1,
+    fine_gold: fine_karat * 1_000_000,
+    scrap: lots.map(small => lot(Weight(small.weight), "{small.karat}k")),
+    pieces: pieces.map(small => piece(small.0, small.1)),
+  }
+
+  // Only the richest choice of each weight can need the least fine gold.
+  choices = every_choice(lots, 1).keys()
+  var richest = choices.sorted_by(choice => (choice.weight, -choice.gold))
+  richest.dedup_by(choice => choice.weight)
+
+  // No melt is heavier than 24 times the most that the pieces can weigh.
+  own_weight = pieces.sum(small => small.0)
+  own_gold = pieces.sum(small => small.0 * small.1)
+  for melt in max(max(weight_less_one + 1, own_weight), own_gold / karat)..=24 * 12 {
+    (room, needed) = (melt - own_weight, melt * karat - own_gold)
+    least = least_fine_gold_in(room, needed, fine_karat, richest) else continue
+    mix = plan(job)
+    scrap_weight = mix.scrap.sum(portion => portion.steps)
+    gold = mix.fine_gold * fine_karat
+      + mix.scrap.sum(portion => portion.steps * (portion.lot.fineness / 1_000_000))
+    expect mix.master_alloy + scrap_weight + mix.fine_gold == room
+    expect mix.fine_gold == least
+    expect needed <= gold < needed + 24
+    expect mix.master_alloy == 0
+      or choices.all(choice => choice.weight <= scrap_weight or choice.gold > gold)
+    return
+  }
+
+  if choices.any(choice => own_gold + choice.gold >= (own_weight + choice.weight) * karat) {
+    expect plan(job) fails :too_little
+  } else {
+    expect plan(job) fails :pieces_too_poor
+  }
 }

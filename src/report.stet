@@ -50,6 +50,8 @@ pub fn refusal(job: Job, why: Refusal) -> Text {
   reason = match why {
     :too_poor(richest) =>
       "the fine gold is only {fine_gold}, and {scrap_reason(job)}. {richest_sentence(job, richest)}"
+    :pieces_too_poor => "the pieces together are below that karat, the fine gold ({fine_gold}) "
+      + "isn't above it, and there isn't enough weighable scrap above it to bring them up."
     :too_little => "the fine gold is only {fine_gold}, and the pieces and the weighable scrap "
       + "that's pure enough don't come to that weight."
     :too_heavy => "with the pieces in it, the melt would weigh over a trillion."
