@@ -201,6 +201,87 @@ test "a weight of exactly one step is good, and so is a lighter lot of scrap" wi
   })
 }
 
+test "pieces are listed whole above the scrap, in the order given" with scenarios {
+  with_tool(() => {
+    pieces = "--piece 3.4@9k --piece 4.1@22k"
+    expect run_command("-w 12 -k 18 --step 0.01 -f 999.9 {pieces} -s 20@18k") == CommandResult {
+      stdout: """
+        Ingredient       Karat  Fineness  On hand  Weigh out
+        Piece               9k       375     3.40       3.40
+        Piece              22k   916.666     4.10       4.10
+        Scrap              18k       750    20.00       2.13
+        Fine gold     23.9976k     999.9                2.37
+        Master alloy        0k         0                0.00
+
+        Weight: 12.00, exactly the target
+        Purity: 18.001k (750.049 fine), which is 0.001k over the target
+
+        """,
+    }
+
+    expect run_command("-w 20 -k 14 --step 0.01 -f 999.9 --piece 8@22k -s 30@10k")
+      == CommandResult {
+        stdout: """
+          Ingredient       Karat  Fineness  On hand  Weigh out
+          Piece              22k   916.666     8.00       8.00
+          Scrap              10k   416.666    30.00      10.40
+          Fine gold     23.9976k     999.9                0.00
+          Master alloy        0k         0                1.60
+
+          Weight: 20.00, exactly the target
+          Purity: 14k (583.333 fine), exactly the target
+
+          """,
+      }
+  })
+}
+
+test "a refusal with pieces mentions them, and says why" with scenarios {
+  (arguments, message) = each(
+    (
+      "-w 10 -k 24 --step 0.01 -f 24k --piece 5@18k",
+      "10.00 of 24k: the pieces together are below that karat, the fine gold (24k) isn't above it, "
+        + "and there isn't enough weighable scrap above it to bring them up.",
+    ),
+    (
+      "-w 10 -k 24 --step 0.01 -f 999.9 --piece 5@24k -s 4.999@24k",
+      "10.00 of 24k: the fine gold is only 23.9976k, and the pieces and the weighable scrap that's "
+        + "pure enough don't come to that weight.",
+    ),
+    (
+      "-w 10 -k 9 --step 1 -f 999.9 --piece 400000000000@24k",
+      "10 of 9k: with the pieces in it, the melt would weigh over a trillion.",
+    ),
+  )
+
+  with_tool(() => {
+    expect run_command(arguments)
+      == CommandResult { exit_code: 1, stderr: "melt: can't make {message}\n" }
+  })
+}
+
+test "a wrong piece is a wrong option" with scenarios {
+  job = "-w 10 -k 18 --step 0.1 -f 999.9"
+  with_tool(() => {
+    expect_invalid(
+      "{job} --piece 4.25@14k",
+      "melt: --piece 4.25@14k: expected a weight that's a whole number of scale steps",
+    )
+    expect_invalid("{job} --piece 0.05@14k", "melt: --piece 0.05@14k: expected a weight that's a")
+    expect_invalid("{job} --piece 0@14k", "melt: --piece 0@14k: expected a weight above 0")
+    expect_invalid("{job} --piece -1@14k", "melt: --piece -1@14k: expected a weight above 0")
+    expect_invalid("{job} --piece 4", "melt: --piece: expected a weight and a fineness")
+    expect_invalid("{job} --piece 4@1", "melt: --piece 4@1: expected a k for karats")
+    expect_invalid("{job} --piece 4@25k", "melt: --piece 4@25k: expected a fineness")
+
+    // The piece isn't blamed for a weight and a step that are swapped.
+    expect_invalid(
+      "-w 0.1 -k 18 --step 10 -f 999.9 --piece 4@14k",
+      "melt: --weight: expected a weight of at least one --step",
+    )
+  })
+}
+
 fn check_answer(order: Order, spelling: Spelling) {
   with_tool(() => {
     run = run_command(order.arguments(spelling))
@@ -292,9 +373,10 @@ test "the printed answer keeps the rules, for blends to any decimal place" (
   check_answer(order, spelling)
 }
 
-test "the help says how to write a fineness and a target" with scenarios {
+test "the help says how to write a piece, a fineness and a target" with scenarios {
   with_tool(() => {
     help = run_command("--help").stdout
+    expect help.contains("--piece WEIGHT@FINENESS")
     expect help.contains("58.5%")
     expect help.contains("18, 18k, 750, 75% or 0.750")
   })

@@ -1,7 +1,8 @@
 // The command line, and how it becomes a job. Every number's range is checked here.
 import cli
+import decimal
 import ./measures { Fineness, PositiveWeight, means_fineness, means_target, means_weight }
-import ./recipes { Job, Lot, Target }
+import ./recipes { Job, Lot, Piece, Target }
 
 // Works out how much scrap, fine gold and master alloy to melt for a weight and a karat.
 // Give every weight in the unit that your scale reads.
@@ -12,6 +13,7 @@ pub data Options {
   step: Text,         // the smallest step that your scale reads, such as 0.01
   fine_gold: Text,    // the fineness of your fine gold, such as 999.9
   scrap: List<Text>,  // a lot of scrap on hand, such as 4.2@14k
+  piece: List<Text>,  // a piece that must go in whole, such as 3.4@9k
 }
 
 pub Options is cli.Cli {
@@ -19,13 +21,15 @@ pub Options is cli.Cli {
   karat as "-k --karat KARAT",
   step as "--step WEIGHT",
   fine_gold as "-f --fine-gold FINENESS",
-  scrap as "-s --scrap WEIGHT@FINENESS"
+  scrap as "-s --scrap WEIGHT@FINENESS",
+  piece as "--piece WEIGHT@FINENESS"
 }
 
 pub table Expected | description: Str {
   positive_weight  | "a weight above 0, with no unit (up to a trillion, and 6 decimal places)"
   weight           | "a weight from 0, with no unit (up to a trillion, and 6 decimal places)"
   at_least_a_step  | "a weight of at least one --step (are the two swapped?)"
+  whole_steps      | "a weight that's a whole number of scale steps (see --step)"
   karat            | "a karat above 0, such as 18, 18k, 750, 75% or 0.750 (up to 24k, in millionths)"
   fineness         | "a fineness such as 14k, 585, 58.5% or 0.585 (up to pure gold, in millionths)"
   lot              | "a weight and a fineness, as in 4.2@14k"
@@ -45,6 +49,12 @@ spec fn means_lot(text: Str, lot: Lot) -> Bool {
     and means_fineness(fineness, lot.fineness)
 }
 
+spec fn means_piece(text: Str, step: PositiveWeight, piece: Piece) -> Bool {
+  text.cut('@') is (weight, some(fineness))
+    and decimal.read(weight, 6) == piece.steps * step.units
+    and means_fineness(fineness, piece.fineness)
+}
+
 // Every number in the job is exactly the one that was typed for it.
 pub spec fn means_job(given: Options, job: Job) -> Bool {
   means_weight(given.weight, job.weight)
@@ -53,12 +63,14 @@ pub spec fn means_job(given: Options, job: Job) -> Bool {
     and means_fineness(given.fine_gold, job.fine_gold)
     and given.scrap.size == job.scrap.size
     and every i in 0..job.scrap.size { means_lot(given.scrap[i], job.scrap[i]) }
+    and given.piece.size == job.pieces.size
+    and every i in 0..job.pieces.size { means_piece(given.piece[i], job.step, job.pieces[i]) }
 }
 
 pub fn Options.job(self) -> Job {
   claim if succeeds { means_job(self, result) }
 
-  job = Job {
+  var job = Job {
     weight: positive_weight("--weight", @weight),
     target: target(@karat),
     step: positive_weight("--step", @step),
@@ -70,6 +82,8 @@ pub fn Options.job(self) -> Job {
     fail Invalid { option: "--weight", given: @weight, expected: :at_least_a_step }
   }
 
+  // These come last, since a weight and a step that are swapped would make every piece look wrong.
+  job.pieces = @piece.map(text => piece(text, job.step))
   job
 }
 
@@ -104,4 +118,18 @@ fn lot(given: Str) -> Lot {
   weight = measures.read_weight(weight_text)
     else fail Invalid { option, given: weight_text, expected: :weight }
   Lot { weight, fineness: fineness(option, fineness_text) }
+}
+
+fn piece(given: Str, step: PositiveWeight) -> Piece {
+  claim if succeeds { means_piece(given, step, result) }
+
+  (weight_text, some(fineness_text)) = given.cut('@')
+    else fail Invalid { option: "--piece", given, expected: :lot }
+  option = "--piece {given}"
+  weight = positive_weight(option, weight_text)
+  if weight.units % step.units != 0 {
+    fail Invalid { option, given: weight_text, expected: :whole_steps }
+  }
+
+  Piece { steps: weight.units / step.units, fineness: fineness(option, fineness_text) }
 }

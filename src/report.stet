@@ -5,8 +5,9 @@ import ./measures {
   weight_text,
 }
 import ./recipes {
-  Job, Mix, Portion, Refusal, Steps, is_on_hand, is_pure_enough, is_richest_from, is_the_weight,
-  is_true_reason, pure_steps, pure_weight, total_gold, total_steps,
+  Job, Mix, Piece, Portion, Refusal, Steps, is_on_hand, is_pure_enough, is_richest_from,
+  is_the_weight, is_true_reason, piece_gold, piece_steps, pure_steps, pure_weight, total_gold,
+  total_steps,
 }
 
 // One line of the table, as it's printed.
@@ -28,6 +29,12 @@ spec fn shows_scrap(job: Job, row: Row, portion: Portion) -> Bool {
   row.name == "Scrap"
     and shows(job, row, portion.lot.fineness, portion.steps)
     and millionths_in(row.on_hand.bytes) == portion.lot.weight.units
+}
+
+spec fn shows_piece(job: Job, row: Row, piece: Piece) -> Bool {
+  row.name == "Piece"
+    and shows(job, row, piece.fineness, piece.steps)
+    and millionths_in(row.on_hand.bytes) == amount_in(row)
 }
 
 pub fn recipe(job: Job, mix: Mix) -> Text {
@@ -101,40 +108,78 @@ fn richest_sentence(job: Job, richest: Mix) -> Text {
 }
 
 fn rows(job: Job, mix: Mix) -> List<Row> {
-  spec lots = mix.scrap.size
+  spec pieces = job.pieces.size
+  spec last_lot = pieces + mix.scrap.size - 1
 
   proved require is_the_weight(job, mix), is_pure_enough(job, mix), is_on_hand(job, mix)
 
-  // The table is the mix, with its scrap in reverse.
-  claim result.size == lots + 2
-  claim every i in 0..lots { shows_scrap(job, result[i], mix.scrap[lots - 1 - i]) }
-  claim result[lots].name == "Fine gold" and shows(job, result[lots], job.fine_gold, mix.fine_gold)
-  claim result[lots + 1].name == "Master alloy"
-    and shows(job, result[lots + 1], 0, mix.master_alloy)
+  // The table is the pieces in the order given, and then the mix, with its scrap in reverse.
+  claim result.size == last_lot + 3
+  claim every i in 0..pieces { shows_piece(job, result[i], job.pieces[i]) }
+  claim every i in pieces..=last_lot { shows_scrap(job, result[i], mix.scrap[last_lot - i]) }
+  claim result[last_lot + 1].name == "Fine gold"
+    and shows(job, result[last_lot + 1], job.fine_gold, mix.fine_gold)
+  claim result[last_lot + 2].name == "Master alloy"
+    and shows(job, result[last_lot + 2], 0, mix.master_alloy)
 
   // The rules hold for a goldsmith who has only the table to go by.
   claim gold_in(result) >= weight_in(result) * job.target
-  claim job.weight.units <= weight_in(result) < job.weight.units + job.step.units
+  claim gold_in(result) == total_gold(job, mix) * job.step.units
   claim weight_in(result) == total_steps(job, mix) * job.step.units
+  claim weight_in(result) >= job.weight.units
+  claim if pieces == 0 { weight_in(result) < job.weight.units + job.step.units }
   claim every row in result { amount_in(row) >= 0 and amount_in(row) % job.step.units == 0 }
-  claim every row in result[..lots] { amount_in(row) <= (millionths_in(row.on_hand.bytes) else -1) }
+  claim every row in result[..last_lot + 1] {
+    amount_in(row) <= (millionths_in(row.on_hand.bytes) else -1)
+  }
+
+  var listed = piece_rows(job) + scrap_rows(job, mix.scrap)
+  listed.push(row_for(job, "Fine gold", job.fine_gold, "", mix.fine_gold))
+  listed.push(row_for(job, "Master alloy", 0, "", mix.master_alloy))
+  prove weight_in(listed) == total_steps(job, mix) * job.step.units
+  prove gold_in(listed) == total_gold(job, mix) * job.step.units
+  listed
+}
+
+fn piece_rows(job: Job) -> List<Row> {
+  claim result.size == job.pieces.size
+  claim every i in 0..result.size { shows_piece(job, result[i], job.pieces[i]) }
+  claim weight_in(result) == piece_steps(job) * job.step.units
+  claim gold_in(result) == piece_gold(job) * job.step.units
 
   var listed = List<Row>()
-  for at, portion in reverse mix.scrap {
-    invariant listed.size == lots - at
-    invariant every i in 0..listed.size { shows_scrap(job, listed[i], mix.scrap[lots - 1 - i]) }
-    invariant weight_in(listed) == mix.scrap[at..].sum(each => each.steps) * job.step.units
+  for at, piece in job.pieces {
+    invariant listed.size == at
+    invariant every i in 0..listed.size { shows_piece(job, listed[i], job.pieces[i]) }
+    invariant weight_in(listed) == job.pieces[..at].sum(each => each.steps) * job.step.units
     invariant gold_in(listed)
-      == mix.scrap[at..].sum(each => each.steps * each.lot.fineness) * job.step.units
+      == job.pieces[..at].sum(each => each.steps * each.fineness) * job.step.units
+
+    on_hand = weight_text(weight_of(job, piece.steps), job.step)
+    listed.push(row_for(job, "Piece", piece.fineness, on_hand, piece.steps))
+  }
+
+  listed
+}
+
+fn scrap_rows(job: Job, scrap: [Portion]) -> List<Row> {
+  claim result.size == scrap.size
+  claim every i in 0..result.size { shows_scrap(job, result[i], scrap[scrap.size - 1 - i]) }
+  claim weight_in(result) == scrap.sum(each => each.steps) * job.step.units
+  claim gold_in(result) == scrap.sum(each => each.steps * each.lot.fineness) * job.step.units
+
+  var listed = List<Row>()
+  for at, portion in reverse scrap {
+    invariant listed.size == scrap.size - at
+    invariant every i in 0..listed.size { shows_scrap(job, listed[i], scrap[scrap.size - 1 - i]) }
+    invariant weight_in(listed) == scrap[at..].sum(each => each.steps) * job.step.units
+    invariant gold_in(listed)
+      == scrap[at..].sum(each => each.steps * each.lot.fineness) * job.step.units
 
     on_hand = weight_text(portion.lot.weight, job.step)
     listed.push(row_for(job, "Scrap", portion.lot.fineness, on_hand, portion.steps))
   }
 
-  listed.push(row_for(job, "Fine gold", job.fine_gold, "", mix.fine_gold))
-  listed.push(row_for(job, "Master alloy", 0, "", mix.master_alloy))
-  prove weight_in(listed) == total_steps(job, mix) * job.step.units
-  prove gold_in(listed) == total_gold(job, mix) * job.step.units
   listed
 }
 
