@@ -236,6 +236,71 @@ test "pieces are listed whole above the scrap, in the order given" with scenario
   })
 }
 
+test "a melt may be heavier to bring rich pieces down" with scenarios {
+  stdout = """
+    Ingredient       Karat  Fineness  On hand  Weigh out
+    Piece              22k   916.666    10.00      10.00
+    Scrap               9k       375     5.00       0.00
+    Fine gold     23.9976k     999.9                0.00
+    Master alloy        0k         0                2.22
+
+    Weight: 12.22, which is 2.22 over the target
+    Purity: 18.003k (750.136 fine), which is 0.003k over the target
+    The melt is heavier than you asked for, to bring the pieces down to 18k.
+
+    """
+  with_tool(() => {
+    expect run_command("-w 10 -k 750 --step 0.01 -f 999.9 --piece 10@22k -s 5@9k")
+      == CommandResult { stdout }
+  })
+}
+
+test "a melt may be heavier to bring poor pieces up" with scenarios {
+  stdout = """
+    Ingredient       Karat  Fineness  On hand  Weigh out
+    Piece           14.04k       585     6.00       6.00
+    Scrap               9k       375    30.00       0.00
+    Fine gold     23.9976k     999.9                3.97
+    Master alloy        0k         0                0.00
+
+    Weight: 9.97, which is 1.97 over the target
+    Purity: 18.005k (750.21 fine), which is 0.005k over the target
+    The melt is heavier than you asked for, to bring the pieces up to 18k.
+
+    """
+  with_tool(() => {
+    expect run_command("-w 8 -k 18 --step 0.01 -f 999.9 --piece 6@585 -s 30@9k")
+      == CommandResult { stdout }
+  })
+}
+
+test "a melt may be heavier to hold the pieces" with scenarios {
+  stdout = """
+    Ingredient       Karat  Fineness  On hand  Weigh out
+    Piece              18k       750      4.0        4.0
+    Piece              18k       750      3.0        3.0
+    Fine gold     23.9976k     999.9                 0.0
+    Master alloy        0k         0                 0.0
+
+    Weight: 7.0, which is 2.0 over the target
+    Purity: 18k (750 fine), exactly the target
+    The melt is heavier than you asked for, to hold the pieces.
+
+    """
+  with_tool(() => {
+    expect run_command("-w 5 -k 18 --step 0.1 -f 999.9 --piece 4@18k --piece 3@750")
+      == CommandResult { stdout }
+  })
+}
+
+test "the extra weight is explained from exactly one step over" with scenarios {
+  job = "-k 18 --step 0.1 -f 999.9 --piece 7@18k"
+  with_tool(() => {
+    expect run_command("-w 6.9 {job}").stdout.ends_with("to hold the pieces.\n")
+    expect run_command("-w 6.900001 {job}").stdout.ends_with("exactly the target\n")
+  })
+}
+
 test "a refusal with pieces mentions them, and says why" with scenarios {
   (arguments, message) = each(
     (

@@ -57,7 +57,7 @@ pub spec fn total_steps(job: Job, mix: Mix) -> Int { piece_steps(job) + added_st
 pub spec fn total_gold(job: Job, mix: Mix) -> Int { piece_gold(job) + added_gold(job, mix) }
 
 // The gold that `size` steps have to add to the pieces, for the whole melt to reach the target.
-spec fn needed_gold(job: Job, size: Int) -> Int {
+pub spec fn needed_gold(job: Job, size: Int) -> Int {
   (piece_steps(job) + size) * job.target - piece_gold(job)
 }
 
@@ -158,7 +158,7 @@ fn Job.asked_steps(self) -> Steps { @weight.units.ceil_div(@step.units) }
 // The steps that can be weighed out of a lot. What's left below a step stays on the bench.
 fn Job.steps_in(self, lot: Lot) -> Steps { lot.weight.units / @step.units }
 
-fn Job.steps_in_pieces(self) -> i128 {
+pub fn Job.steps_in_pieces(self) -> i128 {
   claim result == piece_steps(self)
 
   var steps: i128 = 0
@@ -198,7 +198,7 @@ fn Job.gold_added_by(self, mix: Mix) -> i128 {
 }
 
 // The gold that `size` steps have to add to the pieces. It's below 0 if they have gold to spare.
-fn Job.gold_to_add(self, size: Steps) -> i128 {
+pub fn Job.gold_to_add(self, size: Steps) -> i128 {
   proved require piece_steps(self) <= max_weight.units
   claim result == needed_gold(self, size)
 

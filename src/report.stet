@@ -46,7 +46,8 @@ pub fn recipe(job: Job, mix: Mix) -> Text {
   }
 
   ingredients = unicode.format_table(cells, [:left, :right, :right, :right, :right])
-  "{ingredients}\nWeight: {weight_summary(job, mix)}\nPurity: {purity_summary(job, mix)}\n"
+  summary = "Weight: {weight_summary(job, mix)}\nPurity: {purity_summary(job, mix)}\n"
+  "{ingredients}\n{summary}{extra_weight_line(job, mix)}"
 }
 
 pub fn refusal(job: Job, why: Refusal) -> Text {
@@ -217,6 +218,37 @@ fn weight_summary(job: Job, mix: Mix) -> Text {
   shown = weight_text(total, job.step)
   if total == job.weight { return "{shown}, exactly the target" }
   "{shown}, which is {weight_text(total - job.weight, job.step)} over the target"
+}
+
+// Says why the melt is a step or more over the weight that was asked for. It's empty if it isn't.
+fn extra_weight_line(job: Job, mix: Mix) -> Text {
+  proved require is_the_weight(job, mix)
+  claim if (total_steps(job, mix) - 1) * job.step.units < job.weight.units {
+    result == ""
+  } else if total_steps(job, mix) == piece_steps(job) {
+    result == "The melt is heavier than you asked for, to hold the pieces.\n"
+  } else {
+    any karat: Text {
+      karats_in(karat.bytes) == job.target
+        and if piece_gold(job) < piece_steps(job) * job.target {
+          result == "The melt is heavier than you asked for, to bring the pieces up to {karat}.\n"
+        } else {
+          result == "The melt is heavier than you asked for, to bring the pieces down to {karat}.\n"
+        }
+    }
+  }
+
+  steps = job.steps_in_melt(mix)
+  if weight_of(job, steps) - job.weight < job.step { return "" }
+
+  karat = karat_text(job.target)
+  if steps == job.steps_in_pieces() {
+    "The melt is heavier than you asked for, to hold the pieces.\n"
+  } else if job.gold_to_add(0) > 0 {
+    "The melt is heavier than you asked for, to bring the pieces up to {karat}.\n"
+  } else {
+    "The melt is heavier than you asked for, to bring the pieces down to {karat}.\n"
+  }
 }
 
 fn purity_summary(job: Job, mix: Mix) -> Text {
