@@ -4,7 +4,7 @@ import io
 import system
 import ./measures { means_target }
 import ./options { Options, means_job }
-import ./recipes { total_gold, total_steps }
+import ./recipes { least_weight, total_gold, total_steps }
 import ./report
 
 const out_of_reach: u8 = 1
@@ -40,11 +40,13 @@ fn main() -> u8 {
   // gets no answer unless its weight is a step or more.
   claim before report.recipe(job, mix) {
     if job.pieces.is_empty() {
-      total_steps(job, mix) * job.step.units < 2 * job.weight.units
+      total_steps(job, mix) * job.step.units < 2 * least_weight(job)
     }
   }
 
-  claim before recipes.plan(job) { job.weight >= job.step }
+  claim before recipes.plan(job) {
+    if job.weight is some(weight) { weight >= job.step }
+  }
 
   // A recipe is printed whole and by itself, or else the exit code says that it was lost.
   claim every recipes.plan(job) returned mix {

@@ -2,7 +2,8 @@
 import random
 import server/scenarios { CommandResult, run_command, start_command }
 import ./goldsmith { Metal, Order, Spelling }
-import ./recipes { Job }
+import ./measures { Fineness, PositiveWeight }
+import ./recipes { Lot, Target }
 
 fn with_tool(scene: fn()) { scenarios.run(main, autostart: false, scene) }
 
@@ -293,6 +294,29 @@ test "a melt may be heavier to hold the pieces" with scenarios {
   })
 }
 
+test "with a piece, the weight may be left out" with scenarios {
+  stdout = """
+    Ingredient       Karat  Fineness  On hand  Weigh out
+    Piece               9k       375    10.00      10.00
+    Fine gold     23.9976k     999.9               15.01
+    Master alloy        0k         0                0.00
+
+    Weight: 25.01
+    Purity: 18k (750.039 fine), which is less than 0.001k over the target
+
+    """
+  with_tool(() => {
+    expect run_command("-k 18 --step 0.01 -f 999.9 --piece 10@9k") == CommandResult { stdout }
+  })
+}
+
+test "with no piece, the weight is still needed" with scenarios {
+  with_tool(() => {
+    expect run_command("-k 18 --step 0.01 -f 999.9 -s 5@18k")
+      == CommandResult { exit_code: 2, stderr: "melt: --weight is needed (see --help)\n" }
+  })
+}
+
 test "the extra weight is explained from exactly one step over" with scenarios {
   job = "-k 18 --step 0.1 -f 999.9 --piece 7@18k"
   with_tool(() => {
@@ -314,8 +338,8 @@ test "a refusal with pieces mentions them, and says why" with scenarios {
         + "pure enough don't come to that weight.",
     ),
     (
-      "-w 10 -k 9 --step 1 -f 999.9 --piece 400000000000@24k",
-      "10 of 9k: with the pieces in it, the melt would weigh over a trillion.",
+      "-k 9 --step 1 -f 999.9 --piece 400000000000@24k",
+      "9k: with the pieces in it, the melt would weigh over a trillion.",
     ),
   )
 
@@ -387,14 +411,20 @@ test "the printed answer keeps the rules, for whole karats and hallmarks" (
   check_answer(order, :per_thousand)
 }
 
-test "the printed answer keeps the rules, for any job" (job: Job, spelling: Spelling)
-    with scenarios {
+test "the printed answer keeps the rules, for any job" (
+  weight: PositiveWeight,
+  karat: Target,
+  step: PositiveWeight,
+  fine_gold: Fineness,
+  scrap: List<Lot>,
+  spelling: Spelling,
+) with scenarios {
   order = Order {
-    weight: job.weight.units,
-    karat: job.target,
-    step: job.step.units,
-    fine_gold: job.fine_gold,
-    scrap: job.scrap.map(lot => Metal { weight: lot.weight.units, fineness: lot.fineness }),
+    weight: weight.units,
+    karat,
+    step: step.units,
+    fine_gold,
+    scrap: scrap.map(lot => Metal { weight: lot.weight.units, fineness: lot.fineness }),
   }
 
   check_answer(order, spelling)

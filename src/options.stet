@@ -8,13 +8,13 @@ import ./recipes { Job, Lot, Piece, Target }
 // Give every weight in the unit that your scale reads.
 // Write a fineness as 14k, 585 (parts per thousand), 58.5% or 0.585.
 pub data Options {
-  weight: Text,       // how much metal you want
+  weight: Text?,      // how much metal you want (required unless there's a piece)
   karat: Text,        // the lowest purity that will do, such as 18, 18k, 750, 75% or 0.750
   step: Text,         // the smallest step that your scale reads, such as 0.01
   fine_gold: Text,    // the fineness of your fine gold, such as 999.9
   scrap: List<Text>,  // a lot of scrap on hand, such as 4.2@14k
   piece: List<Text>,  // a piece that must go in whole, such as 3.4@9k
-}
+} where weight is not none or not piece.is_empty(), "--weight is needed"
 
 pub Options is cli.Cli {
   weight as "-w --weight WEIGHT",
@@ -43,6 +43,11 @@ pub fn Invalid.message(self) -> Text {
   "{@option}: expected {@expected.description}, but got \"{@given}\""
 }
 
+spec fn means_asked_weight(given: Text?, asked: PositiveWeight?) -> Bool {
+  text = given else return asked is none
+  asked is some(weight) and means_weight(text, weight)
+}
+
 spec fn means_lot(text: Str, lot: Lot) -> Bool {
   text.cut('@') is (weight, some(fineness))
     and means_weight(weight, lot.weight)
@@ -57,7 +62,7 @@ spec fn means_piece(text: Str, step: PositiveWeight, piece: Piece) -> Bool {
 
 // Every number in the job is exactly the one that was typed for it.
 pub spec fn means_job(given: Options, job: Job) -> Bool {
-  means_weight(given.weight, job.weight)
+  means_asked_weight(given.weight, job.weight)
     and means_target(given.karat, job.target)
     and means_weight(given.step, job.step)
     and means_fineness(given.fine_gold, job.fine_gold)
@@ -70,21 +75,18 @@ pub spec fn means_job(given: Options, job: Job) -> Bool {
 pub fn Options.job(self) -> Job {
   claim if succeeds { means_job(self, result) }
 
-  var job = Job {
-    weight: positive_weight("--weight", @weight),
-    target: target(@karat),
-    step: positive_weight("--step", @step),
-    fine_gold: fineness("--fine-gold", @fine_gold),
-    scrap: @scrap.map(text => lot(text)),
-  }
-
-  if job.weight < job.step {
-    fail Invalid { option: "--weight", given: @weight, expected: :at_least_a_step }
+  weight = @weight.map(text => positive_weight("--weight", text))
+  karat = target(@karat)
+  step = positive_weight("--step", @step)
+  fine_gold = fineness("--fine-gold", @fine_gold)
+  scrap = @scrap.map(text => lot(text))
+  if @weight is some(given) and weight is some(asked) and asked < step {
+    fail Invalid { option: "--weight", given, expected: :at_least_a_step }
   }
 
   // These come last, since a weight and a step that are swapped would make every piece look wrong.
-  job.pieces = @piece.map(text => piece(text, job.step))
-  job
+  pieces = @piece.map(text => piece(text, step))
+  Job { weight, target: karat, step, fine_gold, scrap, pieces }
 }
 
 fn positive_weight(option: Str, given: Str) -> PositiveWeight {

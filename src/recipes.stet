@@ -21,13 +21,13 @@ pub data Piece { steps: PieceSteps, fineness: Fineness }
 
 // What the goldsmith wants, and what there is to make it from.
 pub data Job {
-  weight: PositiveWeight,
+  weight: PositiveWeight?,  // None means whatever the pieces make.
   target: Target,
   step: PositiveWeight,
   fine_gold: Fineness,
   scrap: List<Lot>,
   pieces: List<Piece> = [],
-}
+} where weight is not none or not pieces.is_empty()
 
 pub type Steps = Int where it >= 0
 pub data Portion { lot: Lot, steps: Steps }
@@ -65,8 +65,11 @@ pub spec fn is_pure_enough(job: Job, mix: Mix) -> Bool {
   total_gold(job, mix) >= total_steps(job, mix) * job.target
 }
 
+// The weight that was asked for, in millionths. If none was, any weight is enough.
+pub spec fn least_weight(job: Job) -> Int { job.weight?.units else 0 }
+
 pub spec fn is_heavy_enough(job: Job, mix: Mix) -> Bool {
-  total_steps(job, mix) * job.step.units >= job.weight.units
+  total_steps(job, mix) * job.step.units >= least_weight(job)
 }
 
 // The pieces' own gold couldn't make a melt that's one step heavier.
@@ -82,7 +85,7 @@ pub spec fn is_over_a_trillion(job: Job, mix: Mix) -> Bool {
 pub spec fn is_the_weight(job: Job, mix: Mix) -> Bool {
   is_heavy_enough(job, mix)
     and if job.pieces.is_empty() {
-      (total_steps(job, mix) - 1) * job.step.units < job.weight.units
+      (total_steps(job, mix) - 1) * job.step.units < least_weight(job)
     } else {
       thins_the_pieces(job, mix) and not is_over_a_trillion(job, mix)
     }
@@ -134,7 +137,7 @@ pub spec fn is_true_reason(job: Job, why: Refusal) -> Bool {
       and is_on_hand(job, richest)
       and is_the_weight(job, richest)
       and not is_pure_enough(job, richest)
-      and is_richest_from(job, richest, job.weight.units)
+      and is_richest_from(job, richest, least_weight(job))
       and lacks_pure_metal(job)
     :pieces_too_poor => job.fine_gold <= job.target
       and piece_gold(job) < piece_steps(job) * job.target
@@ -149,11 +152,13 @@ pub spec fn is_true_reason(job: Job, why: Refusal) -> Bool {
 // The weight can't be made without some metal, besides the pieces, that's below the target.
 pub spec fn lacks_pure_metal(job: Job) -> Bool {
   job.fine_gold < job.target
-    and (piece_steps(job) + pure_steps(job, job.scrap)) * job.step.units < job.weight.units
+    and (piece_steps(job) + pure_steps(job, job.scrap)) * job.step.units < least_weight(job)
 }
 
 // The steps that were asked for. A weight that falls between two steps is rounded up.
-fn Job.asked_steps(self) -> Steps { @weight.units.ceil_div(@step.units) }
+fn Job.asked_steps(self) -> Steps {
+  if @weight is some(weight) { weight.units.ceil_div(@step.units) } else { 0 }
+}
 
 // The steps that can be weighed out of a lot. What's left below a step stays on the bench.
 fn Job.steps_in(self, lot: Lot) -> Steps { lot.weight.units / @step.units }

@@ -1,13 +1,13 @@
 // Words a recipe, or the reason that there's none, for the goldsmith.
 import unicode
 import ./measures {
-  Fineness, Millionths, is_per_thousand_of, karat_text, karats_in, millionths_in, per_thousand_text,
-  weight_text,
+  Fineness, Millionths, PositiveWeight, is_per_thousand_of, karat_text, karats_in, millionths_in,
+  per_thousand_text, weight_text,
 }
 import ./recipes {
   Job, Mix, Piece, Portion, Refusal, Steps, is_on_hand, is_pure_enough, is_richest_from,
-  is_the_weight, is_true_reason, piece_gold, piece_steps, pure_steps, pure_weight, total_gold,
-  total_steps,
+  is_the_weight, is_true_reason, least_weight, piece_gold, piece_steps, pure_steps, pure_weight,
+  total_gold, total_steps,
 }
 
 // One line of the table, as it's printed.
@@ -53,11 +53,20 @@ pub fn recipe(job: Job, mix: Mix) -> Text {
 pub fn refusal(job: Job, why: Refusal) -> Text {
   proved require is_true_reason(job, why)
 
-  wanted = "{weight_text(job.weight, job.step)} of {karat_text(job.target)}"
+  karat = karat_text(job.target)
+  wanted = if job.weight is some(weight) {
+    "{weight_text(weight, job.step)} of {karat}"
+  } else {
+    karat
+  }
+
   fine_gold = karat_text(job.fine_gold)
   reason = match why {
-    :too_poor(richest) =>
-      "the fine gold is only {fine_gold}, and {scrap_reason(job)}. {richest_sentence(job, richest)}"
+    :too_poor(richest) => {
+      weight = job.weight else panic("a job with no pieces has a weight")
+      "the fine gold is only {fine_gold}, and {scrap_reason(job, weight)}. "
+        + richest_sentence(job, weight, richest)
+    }
     :pieces_too_poor => "the pieces together are below that karat, the fine gold ({fine_gold}) "
       + "isn't above it, and there isn't enough weighable scrap above it to bring them up."
     :too_little => "the fine gold is only {fine_gold}, and the pieces and the weighable scrap "
@@ -72,29 +81,31 @@ pub fn refusal(job: Job, why: Refusal) -> Text {
 spec fn is_true_of_scrap(job: Job, words: Str) -> Bool {
   match words {
     "no weighable scrap is pure enough" => pure_steps(job, job.scrap) == 0
-    "too little of the scrap is pure enough" => 0 < pure_weight(job, job.scrap) < job.weight.units
+    "too little of the scrap is pure enough" => 0 < pure_weight(job, job.scrap) < least_weight(job)
     "the scrap that's pure enough falls short when it's weighed in whole scale steps" =>
-      pure_steps(job, job.scrap) * job.step.units < job.weight.units <= pure_weight(job, job.scrap)
+      pure_steps(job, job.scrap) * job.step.units < least_weight(job) <= pure_weight(job, job.scrap)
     else => false
   }
 }
 
-fn scrap_reason(job: Job) -> Text {
-  proved require pure_steps(job, job.scrap) * job.step.units < job.weight.units
+fn scrap_reason(job: Job, asked: PositiveWeight) -> Text {
+  proved require job.weight == asked
+  proved require pure_steps(job, job.scrap) * job.step.units < least_weight(job)
   claim is_true_of_scrap(job, result)
 
   pure_lots = job.scrap.filter(lot => lot.fineness >= job.target)
   if pure_lots.all(lot => lot.weight < job.step) {
     "no weighable scrap is pure enough"
-  } else if pure_lots.sum(lot => i128(lot.weight.units)) < job.weight.units {
+  } else if pure_lots.sum(lot => i128(lot.weight.units)) < asked.units {
     "too little of the scrap is pure enough"
   } else {
     "the scrap that's pure enough falls short when it's weighed in whole scale steps"
   }
 }
 
-fn richest_sentence(job: Job, richest: Mix) -> Text {
-  proved require is_the_weight(job, richest), is_richest_from(job, richest, job.weight.units)
+fn richest_sentence(job: Job, asked: PositiveWeight, richest: Mix) -> Text {
+  proved require job.weight == asked
+  proved require is_the_weight(job, richest), is_richest_from(job, richest, least_weight(job))
 
   // A lighter mix may be richer, so the sentence has to name a weight from which it's true.
   claim any lightest: Text {
@@ -104,7 +115,7 @@ fn richest_sentence(job: Job, richest: Mix) -> Text {
       and is_richest_from(job, richest, weight)
   }
 
-  wanted = weight_text(job.weight, job.step)
+  wanted = weight_text(asked, job.step)
   "The richest weighable mix of {wanted} or more is {purity_text(job, richest)}."
 }
 
@@ -127,8 +138,8 @@ fn rows(job: Job, mix: Mix) -> List<Row> {
   claim gold_in(result) >= weight_in(result) * job.target
   claim gold_in(result) == total_gold(job, mix) * job.step.units
   claim weight_in(result) == total_steps(job, mix) * job.step.units
-  claim weight_in(result) >= job.weight.units
-  claim if pieces == 0 { weight_in(result) < job.weight.units + job.step.units }
+  claim weight_in(result) >= least_weight(job)
+  claim if pieces == 0 { weight_in(result) < least_weight(job) + job.step.units }
   claim every row in result { amount_in(row) >= 0 and amount_in(row) % job.step.units == 0 }
   claim every row in result[..last_lot + 1] {
     amount_in(row) <= (millionths_in(row.on_hand.bytes) else -1)
@@ -202,7 +213,9 @@ fn weight_summary(job: Job, mix: Mix) -> Text {
   spec melt = total_steps(job, mix) * job.step.units
 
   proved require is_the_weight(job, mix)
-  claim if melt == job.weight.units {
+  claim if job.weight is none {
+    millionths_in(result.bytes) == melt
+  } else if melt == least_weight(job) {
     any figure: Text {
       result == "{figure}, exactly the target" and millionths_in(figure.bytes) == melt
     }
@@ -210,20 +223,21 @@ fn weight_summary(job: Job, mix: Mix) -> Text {
     any figure: Text, over: Text {
       result == "{figure}, which is {over} over the target"
         and millionths_in(figure.bytes) == melt
-        and millionths_in(over.bytes) == melt - job.weight.units
+        and millionths_in(over.bytes) == melt - least_weight(job)
     }
   }
 
   total = weight_of(job, job.steps_in_melt(mix))
   shown = weight_text(total, job.step)
-  if total == job.weight { return "{shown}, exactly the target" }
-  "{shown}, which is {weight_text(total - job.weight, job.step)} over the target"
+  asked = job.weight else return shown
+  if total == asked { return "{shown}, exactly the target" }
+  "{shown}, which is {weight_text(total - asked, job.step)} over the target"
 }
 
 // Says why the melt is a step or more over the weight that was asked for. It's empty if it isn't.
 fn extra_weight_line(job: Job, mix: Mix) -> Text {
   proved require is_the_weight(job, mix)
-  claim if (total_steps(job, mix) - 1) * job.step.units < job.weight.units {
+  claim if job.weight is none or (total_steps(job, mix) - 1) * job.step.units < least_weight(job) {
     result == ""
   } else if total_steps(job, mix) == piece_steps(job) {
     result == "The melt is heavier than you asked for, to hold the pieces.\n"
@@ -238,8 +252,9 @@ fn extra_weight_line(job: Job, mix: Mix) -> Text {
     }
   }
 
+  asked = job.weight else return ""
   steps = job.steps_in_melt(mix)
-  if weight_of(job, steps) - job.weight < job.step { return "" }
+  if weight_of(job, steps) - asked < job.step { return "" }
 
   karat = karat_text(job.target)
   if steps == job.steps_in_pieces() {

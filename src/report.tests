@@ -69,8 +69,11 @@ test "a refusal adds up more pure scrap than an Int holds" {
   expect answer(job).contains("falls short when it's weighed in whole scale steps")
 }
 
-test "the karat that's shown is on the same side of the target as the mix" (drawn: Job) {
-  job = if each(true, false) { drawn } else { Job { ..drawn, pieces: [] } }
+test "the karat that's shown is on the same side of the target as the mix" (
+  drawn: Job,
+  weight: PositiveWeight,
+) {
+  job = if each(true, false) { drawn } else { Job { ..drawn, weight, pieces: [] } }
   mix = recipes.plan(job) catch e {
     if e is :too_poor(richest) { expect shown_fineness(job, richest) < job.target }
     return
