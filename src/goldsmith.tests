@@ -4,7 +4,17 @@ import server/scenarios { CommandResult }
 
 // Weights are in millionths of a unit, and finenesses in millionths of a karat.
 pub data Metal { weight: Int, fineness: Int }
-pub data Order { weight: Int, karat: Int, step: Int, fine_gold: Int, scrap: List<Metal> }
+
+pub data Order {
+  weight: Int,  // This is 0 to leave the option out.
+  karat: Int,
+  step: Int,
+  fine_gold: Int,
+  scrap: List<Metal>,
+  pieces: List<Metal> = [],
+}
+
+const trillion = 1_000_000_000_000 * 1_000_000
 
 pub type Spelling = karats | per_thousand | percent | share
 
@@ -43,9 +53,13 @@ fn Order.target(self, spelling: Spelling?) -> Text {
 }
 
 pub fn Order.arguments(self, spelling: Spelling, target_spelling: Spelling? = none) -> Text {
-  var arguments =
-    "-w {written(@weight, 6)} -k {@target(target_spelling)} --step {written(@step, 6)}"
+  var arguments = if @weight > 0 { "-w {written(@weight, 6)} " } else { "" }
+  arguments += "-k {@target(target_spelling)} --step {written(@step, 6)}"
   arguments += " -f {spelled(@fine_gold, spelling)}"
+  for piece in @pieces {
+    arguments += " --piece {written(piece.weight, 6)}@{spelled(piece.fineness, spelling)}"
+  }
+
   for lot in @scrap {
     arguments += " -s {written(lot.weight, 6)}@{spelled(lot.fineness, spelling)}"
   }
@@ -70,39 +84,114 @@ fn Order.purity(self, mix: [Metal]) -> Text {
   "{karats(@shown_karat(mix))} ({written(parts, 3)} fine)"
 }
 
-// Fills the melt from the richest metal down.
-fn Order.richest_mix(self) -> List<Metal> {
-  var mix = List<Metal>(), room = @weight.round_up(@step)
-  for lot in @scrap.sorted_by(lot => -lot.fineness) {
-    if lot.fineness < @fine_gold { break }
-    weight = min(@weighable(lot), room)
-    mix.push(Metal { ..lot, weight })
+fn Order.reaches_karat(self, mix: [Metal]) -> Bool {
+  gold_in(mix) >= mix.sum(metal => i128(metal.weight)) * @karat
+}
+
+// Starts with the pieces, and fills the melt from the richest metal down.
+fn Order.richest_mix(self, melt: Int, most_fine_gold: Int = Int.max_value()) -> List<Metal> {
+  var mix = @pieces, room = melt - weight_of(@pieces)
+  metals = @scrap + [Metal { weight: most_fine_gold, fineness: @fine_gold }]
+  for metal in metals.sorted_by(each => -each.fineness) {
+    weight = min(@weighable(metal), room)
+    mix.push(Metal { ..metal, weight })
     room -= weight
   }
 
-  mix + [Metal { weight: room, fineness: @fine_gold }]
+  mix + [Metal { weight: room, fineness: 0 }]
 }
 
 pub fn Order.check(self, run: CommandResult) {
-  if @weight < @step {
+  if 0 < @weight < @step {
     stderr = "melt: --weight: expected a weight of at least one --step (are the two swapped?), "
       + "but got \"{written(@weight, 6)}\"\n"
     expect run == CommandResult { exit_code: 2, stderr }
     return
   }
 
-  richest = @richest_mix()
-  if gold_in(richest) < i128(weight_of(richest)) * @karat {
+  if not @pieces.is_empty() { return @check_with_pieces(run) }
+
+  richest = @richest_mix(@weight.round_up(@step))
+  if not @reaches_karat(richest) {
     expect run == CommandResult { exit_code: 1, stderr: @refusal(richest) }
     return
   }
 
+  (mix, notes) = @read_recipe(run)
+  expect @weight <= weight_of(mix) < @weight + @step
+  expect notes.is_empty()
+}
+
+fn Order.check_with_pieces(self, run: CommandResult) {
+  if @reason_with_pieces() is some(reason) {
+    wanted = if @weight > 0 { "{@on_scale(@weight)} of " } else { "" }
+    stderr = "melt: can't make {wanted}{karats(@karat)}: {reason}.\n"
+    expect run == CommandResult { exit_code: 1, stderr }
+    return
+  }
+
+  (mix, notes) = @read_recipe(run)
+  melt = weight_of(mix)
+  expect @starting_weight() <= melt <= trillion
+
+  // The weights that can reach the karat are all in one run, so it's enough to try the next
+  // lighter.
+  expect melt == @starting_weight() or not @reaches_karat(@richest_mix(melt - @step))
+
+  if @weight == 0 or melt < @weight + @step {
+    expect notes.is_empty()
+    return
+  }
+
+  purpose = if melt == weight_of(@pieces) {
+    "hold the pieces"
+  } else {
+    "bring the pieces {if @reaches_karat(@pieces) { "down" } else { "up" }} to {karats(@karat)}"
+  }
+
+  expect notes == ["The melt is heavier than you asked for, to {purpose}."]
+}
+
+fn Order.starting_weight(self) -> i128 {
+  thinned = gold_in(@pieces) / (i128(@karat) * @step) * @step
+  max(max(thinned, @weight.round_up(@step)), weight_of(@pieces))
+}
+
+fn Order.reason_with_pieces(self) -> Text? {
+  too_heavy = "with the pieces in it, the melt would weigh over a trillion"
+  if @pieces.sum(piece => i128(piece.weight)) > trillion { return too_heavy }
+
+  // Unless the fine gold is above the karat, no melt has more gold to spare than this one.
+  best = @pieces + @scrap
+    .filter(lot => lot.fineness >= @karat)
+    .map(lot => Metal { ..lot, weight: @weighable(lot) })
+  if @fine_gold <= @karat and not @reaches_karat(best) {
+    return "the pieces together are below that karat, the fine gold ({karats(@fine_gold)}) isn't "
+      + "above it, and there isn't enough weighable scrap above it to bring them up"
+  }
+
+  if @starting_weight() > trillion { return too_heavy }
+  heaviest = trillion - trillion % @step
+  best_weight = max(best.sum(metal => i128(metal.weight)), @starting_weight())
+  if @fine_gold > @karat or best_weight > heaviest {
+    return if @reaches_karat(@richest_mix(heaviest)) { none } else { too_heavy }
+  }
+
+  if @reaches_karat(@richest_mix(Int(best_weight))) { return none }
+  expect @fine_gold < @karat and weight_of(best) < @weight
+  "the fine gold is only {karats(@fine_gold)}, and the pieces and the weighable scrap that's pure "
+    + "enough don't come to that weight"
+}
+
+// Returns the whole melt, and any lines that follow the Purity line.
+fn Order.read_recipe(self, run: CommandResult) -> (List<Metal>, List<Text>) {
   expect run.exit_code == 0 and run.stderr == ""
   lines = run.stdout.lines()
-  mix = @read_table(lines[..@scrap.size + 3])
-  expect @weight <= weight_of(mix) < @weight + @step
+  table_end = @pieces.size + @scrap.size + 3
+  mix = @read_table(lines[..table_end])
   expect 0 <= gold_in(mix) - i128(weight_of(mix)) * @karat < i128(@step) * 24_000_000
-  expect lines[@scrap.size + 3..] == ["", @weight_line(mix), @purity_line(mix)]
+  expect lines[table_end..table_end + 3] == ["", @weight_line(mix), @purity_line(mix)]
+  (mix, lines[table_end + 3..].map(line => "{line}"))
 }
 
 fn Order.refusal(self, richest: [Metal]) -> Text {
@@ -130,8 +219,12 @@ fn Order.scrap_reason(self) -> Text {
 fn Order.read_table(self, lines: [Str]) -> List<Metal> {
   expect lines[0].words().list().join(" ") == "Ingredient Karat Fineness On hand Weigh out"
 
+  for at, piece in @pieces {
+    expect @read_row(lines[1 + at], "Piece", piece.fineness, " {@on_scale(piece.weight)}") == piece
+  }
+
   var mix = List<Metal>(), listed = List<Metal>()
-  for line in lines[1..lines.size - 2] {
+  for line in lines[1 + @pieces.size..lines.size - 2] {
     words = line.words().list()
     lot = Metal {
       weight: read_millionths(words[3]),
@@ -150,22 +243,28 @@ fn Order.read_table(self, lines: [Str]) -> List<Metal> {
 
   fine_gold = @read_row(lines[lines.size - 2], "Fine gold", @fine_gold)
   master_alloy = @read_row(lines[lines.size - 1], "Master alloy", 0)
+  melt = @pieces + mix + [fine_gold, master_alloy]
   for at, lot in listed {
     if mix[at].weight == @weighable(lot) { continue }
-    @check_left_over(lot, mix)
-    expect master_alloy.weight == 0 or lot.fineness > @karat and fine_gold.weight == 0
+    @check_left_over(lot, mix, weight_of(melt))
+    must_exceed = if @pieces.is_empty() { @karat } else { 0 }
+    expect master_alloy.weight == 0 or lot.fineness > must_exceed and fine_gold.weight == 0
   }
 
-  mix + [fine_gold, master_alloy]
+  expect fine_gold.weight == 0
+    or not @reaches_karat(@richest_mix(weight_of(melt), fine_gold.weight - @step))
+  melt
 }
 
-// Scrap that's left over is never passed over for a lot that's further from the target on that
-// side.
-fn Order.check_left_over(self, lot: Metal, used: [Metal]) {
+// Scrap that's left over is never passed over for a lot that's further, on that side, from the
+// purity that the rest of the melt needs. With no pieces, that's the target.
+fn Order.check_left_over(self, lot: Metal, used: [Metal], melt: Int) {
+  needed = i128(melt) * @karat - gold_in(@pieces)
+  if_all_of_lot = i128(melt - weight_of(@pieces)) * lot.fineness
   for portion in used {
     if portion.weight == 0 { continue }
-    expect not (portion.fineness < lot.fineness <= @karat)
-    expect not (@karat <= lot.fineness < portion.fineness)
+    expect not (portion.fineness < lot.fineness and if_all_of_lot <= needed)
+    expect not (needed <= if_all_of_lot and lot.fineness < portion.fineness)
   }
 }
 
@@ -179,6 +278,7 @@ fn Order.read_row(self, line: Str, name: Str, fineness: Int, on_hand: Str = "") 
 }
 
 fn Order.weight_line(self, mix: [Metal]) -> Text {
+  if @weight == 0 { return "Weight: {@on_scale(weight_of(mix))}" }
   excess = weight_of(mix) - @weight
   comparison = if excess == 0 { "exactly" } else { "which is {@on_scale(excess)} over" }
   "Weight: {@on_scale(weight_of(mix))}, {comparison} the target"

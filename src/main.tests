@@ -383,7 +383,7 @@ fn check_answer(order: Order, spelling: Spelling) {
   })
 
   // That was only a wrong option, so try the job that was meant too.
-  if order.weight < order.step {
+  if 0 < order.weight < order.step {
     check_answer(Order { ..order, weight: order.step, step: order.weight }, spelling)
   }
 }
@@ -463,6 +463,62 @@ test "the printed answer keeps the rules, for blends to any decimal place" (
   for _ in 0..rng.below(7) {
     weight = draw(edit rng, 0, heaviest / 3)
     order.scrap.push(Metal { weight, fineness: draw_fineness(edit rng, 0) })
+  }
+
+  check_answer(order, spelling)
+}
+
+type FewSteps = Int where 0 <= it <= 40
+type AnyKarat = Int where 0 <= it <= 24
+type FewMetals = List<(FewSteps, AnyKarat)> where it.size <= 4
+
+// With so few values, ties are common: pieces at the karat, scrap of 0k, a melt of just the pieces.
+test "the printed answer keeps the rules, for pieces of whole karats" (
+  weight: FewSteps,
+  karat: Karat,
+  fine_gold: AnyKarat,
+  lots: FewMetals,
+  first_piece: (FewSteps, AnyKarat),
+  other_pieces: FewMetals,
+) with scenarios {
+  order = Order {
+    weight: if weight == 0 { 0 } else { (weight + 1) * 50_000 },
+    karat: karat * 1_000_000,
+    step: 100_000,
+    fine_gold: fine_gold * 1_000_000,
+    scrap: lots.map(lot => Metal { weight: lot.0 * 50_000, fineness: lot.1 * 1_000_000 }),
+    pieces: ([first_piece] + other_pieces).map(piece => Metal {
+      weight: (piece.0 + 1) * 100_000,
+      fineness: piece.1 * 1_000_000,
+    }),
+  }
+
+  check_answer(order, :karats)
+}
+
+test "the printed answer keeps the rules, for pieces to any decimal place" (
+  seed: u64,
+  spelling: Spelling,
+) with scenarios {
+  var rng = random.new(seed)
+  heaviest = 10.pow(if rng.chance(0.3) { 18 } else { rng.between(2, 18) })
+  step = draw(edit rng, 1, max(heaviest / 10.pow(rng.between(1, 8)), 1))
+  var order = Order {
+    weight: if rng.chance(0.3) { 0 } else { draw(edit rng, step, heaviest) },
+    karat: draw_fineness(edit rng, 1),
+    step,
+    fine_gold: draw_fineness(edit rng, if rng.chance(0.5) { 23_000_000 } else { 0 }),
+    scrap: [],
+  }
+
+  for _ in 0..rng.below(7) {
+    weight = draw(edit rng, 0, heaviest / 3)
+    order.scrap.push(Metal { weight, fineness: draw_fineness(edit rng, 0) })
+  }
+
+  for _ in 0..rng.between(1, 4) {
+    weight = draw(edit rng, 1, heaviest / 3).round_up(step)
+    order.pieces.push(Metal { weight, fineness: draw_fineness(edit rng, 0) })
   }
 
   check_answer(order, spelling)

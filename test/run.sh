@@ -44,3 +44,20 @@ expect_text out 'Purity: 18k (750 fine), exactly the target'
 # Rounding the largest weight up to a step nearly doubles it.
 expect_exit 0 "$PROGRAM" -w 1000000000000 -k 18 --step 999999999999.999999 -f 24k
 expect_text out 'Weight: 1999999999999.999998,'
+
+# As many pieces as lots, which make exactly a trillion once they're brought up.
+pieces=$(yes -- --piece=25000000@12k | head -n 20000)
+expect_exit 0 "$PROGRAM" -k 18 --step 0.000001 -f 24k $pieces $lots
+[ "$(grep -c '^Piece .* 25000000\.000000$' out)" = 20000 ]
+expect_text out 'Weight: 1000000000000.000000'
+expect_text out 'Purity: 18k (750 fine), exactly the target'
+
+expect_exit 1 "$PROGRAM" -k 18 --step 0.000001 -f 24k $pieces --piece 0.000001@18k $lots
+expect_text err 'over a trillion'
+
+# The heaviest pieces, with the most gold, at the lowest karat.
+pieces=$(yes -- --piece=1000000000000@24k | head -n 20000)
+expect_exit 1 "$PROGRAM" -k 0.000001k --step 0.000001 -f 24k $pieces
+expect_text err 'over a trillion'
+expect_exit 1 "$PROGRAM" -k 0.000001k --step 0.000001 -f 24k --piece 1000000000000@24k
+expect_text err 'over a trillion'
