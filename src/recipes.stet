@@ -10,7 +10,7 @@
 // gold it needs.
 import ./measures { Fineness, PositiveWeight, Weight, max_weight }
 
-part proofs/recipes
+part proofs/pieces, proofs/recipes
 
 pub type Target = Fineness where it > 0
 pub data Lot { weight: Weight, fineness: Fineness }
@@ -139,14 +139,19 @@ pub spec fn is_true_reason(job: Job, why: Refusal) -> Bool {
       and not is_pure_enough(job, richest)
       and is_richest_from(job, richest, least_weight(job))
       and lacks_pure_metal(job)
-    :pieces_too_poor => job.fine_gold <= job.target
-      and piece_gold(job) < piece_steps(job) * job.target
-      and every other: Mix { not (is_on_hand(job, other) and is_pure_enough(job, other)) }
+    :pieces_too_poor => never_brings_up(job)
     :too_little => not job.pieces.is_empty() and lacks_pure_metal(job)
     :too_heavy => not job.pieces.is_empty() and every other: Mix {
       if would_do(job, other) and thins_the_pieces(job, other) { is_over_a_trillion(job, other) }
     }
   }
+}
+
+// The pieces are below the target, and no mix of any weight brings them up to it.
+pub spec fn never_brings_up(job: Job) -> Bool {
+  piece_gold(job) < piece_steps(job) * job.target
+    and job.fine_gold <= job.target
+    and every other: Mix { not (is_on_hand(job, other) and is_pure_enough(job, other)) }
 }
 
 // The weight can't be made without some metal, besides the pieces, that's below the target.
@@ -237,26 +242,78 @@ fn steps_to_cover(shortfall: i128, gain: Int) -> i128 {
 // The fewest steps that bring the pieces up to the target, if any do. It takes the richest metal
 // first, and each step makes up for as much as it's above the target. `lots` is poorest first.
 fn Job.steps_to_bring_up(self, lots: [Lot]) -> i128? {
-  var steps: i128 = 0, shortfall = @gold_to_add(0)
-  if shortfall <= 0 { return 0 }
+  proved require is_the_scrap(self, lots), piece_steps(self) <= max_weight.units
+  claim if result is some(fewest) {
+    0 <= fewest <= max(needed_gold(self, 0), 0)
+      and (fewest > 0 or needed_gold(self, 0) <= 0)
+      and is_fewest_to_bring_up(self, lots, fewest)
+  } else {
+    never_brings_up(self)
+  }
 
-  for lot in reverse lots {
+  var steps: i128 = 0, shortfall = @gold_to_add(0)
+  if shortfall <= 0 {
+    proof nothing_to_bring_up(self, lots)
+    return 0
+  }
+
+  spec var untaken = lots.size
+  for at, lot in reverse lots {
+    invariant untaken == at and steps == steps_of(self, lots[at..]) and steps >= 0
+    invariant shortfall == shortfall_after(self, lots[at..]) and shortfall > 0
+    invariant steps + shortfall <= needed_gold(self, 0)
+    invariant every i in at..lots.size { lots[i].fineness > max(@target, @fine_gold) }
+
     if lot.fineness <= max(@target, @fine_gold) { break }
     gain = lot.fineness - @target
     available = i128(@steps_in(lot))
-    if available * gain >= shortfall { return steps + steps_to_cover(shortfall, gain) }
+    if available * gain >= shortfall {
+      last_steps = steps_to_cover(shortfall, gain)
+      proof richest_first_is_fewest(self, lots, untaken, lot.fineness, last_steps)
+      return steps + last_steps
+    }
+
     steps += available
     shortfall -= available * gain
+    spec untaken -= 1
   }
 
-  if @fine_gold <= @target { return none }
-  steps + steps_to_cover(shortfall, @fine_gold - @target)
+  if @fine_gold <= @target {
+    proof shortfall_remains(self, lots, untaken)
+    return none
+  }
+
+  fine_steps = steps_to_cover(shortfall, @fine_gold - @target)
+  proof richest_first_is_fewest(self, lots, untaken, @fine_gold, fine_steps)
+  steps + fine_steps
 }
 
 // How many steps go into the melt besides the pieces. If no mix of that weight reaches the target,
 // no heavier one does.
 fn Job.steps_to_add(self, lots: [Lot]) -> Steps {
-  if @pieces.is_empty() { return @asked_steps() }
+  proved require is_the_scrap(self, lots)
+  claim if fails Refusal(why) {
+    (why is :too_heavy | :pieces_too_poor) and is_true_reason(self, why)
+  }
+
+  claim if succeeds {
+    is_size_of_the_weight(self, result) and is_worth_trying(self, lots, result)
+  }
+
+  claim if succeeds {
+    every other: Mix {
+      if would_do(self, other)
+          and (thins_the_pieces(self, other) or needed_gold(self, result) > 0) {
+        added_steps(other) >= result
+      }
+    }
+  }
+
+  if @pieces.is_empty() {
+    proof nothing_to_bring_up(self, lots)
+    proof more_steps_cover_too(self, lots, 0, @asked_steps())
+    return @asked_steps()
+  }
 
   most = max_weight.units / @step.units
   pieces = @steps_in_pieces()
@@ -266,6 +323,7 @@ fn Job.steps_to_add(self, lots: [Lot]) -> Steps {
   thinned = @gold_in_pieces() / @target
   melt = max(max(thinned, @asked_steps()), pieces + to_bring_up)
   if melt > most { fail Refusal.too_heavy }
+  proof more_steps_cover_too(self, lots, to_bring_up, melt - pieces)
   Int(melt - pieces)
 }
 
@@ -318,8 +376,28 @@ fn Job.richest_end(self, lots: [Lot], size: Steps) -> i128 {
 
 // Where the first stretch ends that has `needed` gold. The richest one has to have that much.
 fn Job.first_end(self, lots: [Lot], size: Steps, needed: i128) -> i128 {
+  proved require is_the_scrap(self, lots), is_size_of_the_weight(self, size)
+  proved require needed == needed_gold(self, size),
+    gold_at(self, lots, size, steps_of(self, lots) + max(size - purer_steps(self, lots), 0))
+      >= needed
+
+  claim 0 <= result <= steps_of(self, lots) + size
+  claim if needed > 0 {
+    needed <= gold_at(self, lots, size, result) < needed + 24_000_000
+  } else {
+    gold_at(self, lots, size, result) == 0 and result == min(steps_with_no_gold(self, lots), size)
+  }
+
+  claim every other: Mix {
+    if is_rival(self, size, other) { other.fine_gold >= result - steps_of(self, lots) }
+  }
+
   // If no gold is needed, scrap that has none still goes in before master alloy.
-  if needed <= 0 { return min(@gold_free_steps(lots), size) }
+  if needed <= 0 {
+    end = min(@gold_free_steps(lots), size)
+    proof gold_free_scrap_is_first(self, lots, end)
+    return end
+  }
 
   // The stretch that ends at 0 is all master alloy, so it has no gold.
   var too_poor: i128 = 0, rich_enough = @richest_end(lots, size)
@@ -341,6 +419,8 @@ fn Job.first_end(self, lots: [Lot], size: Steps, needed: i128) -> i128 {
 }
 
 fn Job.gold_free_steps(self, lots: [Lot]) -> i128 {
+  claim result == steps_with_no_gold(self, lots) and result >= 0
+
   var steps: i128 = 0
   for lot in lots {
     if lot.fineness == 0 { steps += @steps_in(lot) }
@@ -363,6 +443,14 @@ pub fn plan(job: Job) -> Mix {
       if would_do(job, other) and thins_the_pieces(job, other) {
         total_steps(job, other) >= total_steps(job, result)
       }
+    }
+  }
+
+  // Metal beyond the weight that was asked for is there only because it has to be, or because the
+  // pieces' own gold makes it.
+  claim if succeeds and piece_gold(job) < total_steps(job, result) * job.target {
+    every other: Mix {
+      if would_do(job, other) { total_steps(job, other) >= total_steps(job, result) }
     }
   }
 

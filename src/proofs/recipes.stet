@@ -4,6 +4,29 @@ spec fn steps_of(job: Job, lots: [Lot]) -> Int {
   lots.sum(lot => lot.weight.units / job.step.units)
 }
 
+// `lots` is the job's scrap, poorest first.
+spec fn is_the_scrap(job: Job, lots: [Lot]) -> Bool {
+  is_permutation(lots, job.scrap) and is_poorest_first(lots)
+}
+
+// A mix that adds `size` steps is the weight, and its sums can't overflow.
+spec fn is_size_of_the_weight(job: Job, size: Int) -> Bool {
+  melt = piece_steps(job) + size
+  melt <= max_weight.units
+    and melt * job.step.units >= least_weight(job)
+    and piece_gold(job) < (melt + 1) * job.target
+    and if job.pieces.is_empty() {
+      (melt - 1) * job.step.units < least_weight(job)
+    } else {
+      melt * job.step.units <= max_weight.units
+    }
+}
+
+// A mix that a recipe of `size` steps mustn't have more fine gold than.
+spec fn is_rival(job: Job, size: Int, other: Mix) -> Bool {
+  would_do(job, other) and (job.pieces.is_empty() or added_steps(other) == size)
+}
+
 spec fn within(position: Int, available: Int) -> Int { max(0, min(position, available)) }
 
 // The gold in the first `position` steps of the scrap.
@@ -164,17 +187,17 @@ proof fn mix_is_bounded(job: Job, lots: [Lot], mix: Mix, level: Int) {
 proof fn falls_short_too(job: Job, lots: [Lot], size: Steps, end: Int, level: Int, other: Mix) {
   spec fine_steps = end - steps_of(job, lots)
 
-  require size == job.asked_steps()
+  require is_size_of_the_weight(job, size)
   require is_permutation(lots, job.scrap), 0 <= fine_steps <= size
   require level >= 0,
     fits(job, lots, end - size, level),
-    gold_at(job, lots, size, end) < size * job.target
+    gold_at(job, lots, size, end) < needed_gold(job, size)
   require 0 <= fine_steps * (job.fine_gold - level)
   require other.fine_gold * (job.fine_gold - level) <= fine_steps * (job.fine_gold - level)
 
-  claim not would_do(job, other)
+  claim not is_rival(job, size, other)
 
-  if not would_do(job, other) { return }
+  if not is_rival(job, size, other) { return }
   no_gold_past_the_scrap(job, lots, end)
   no_gold_past_the_scrap(job, lots, steps_of(job, lots))
   mix_is_bounded(job, lots, other, level)
@@ -182,8 +205,8 @@ proof fn falls_short_too(job: Job, lots: [Lot], size: Steps, end: Int, level: In
     == level * size + gold_above(job, lots, level) + fine_steps * (job.fine_gold - level)
   prove gold_above(job, lots, level) >= 0
 
-  // So the extra steps of a heavier mix only take it further from the target.
-  prove level < job.target
+  // So with no pieces, the extra steps of a heavier mix only take it further from the target.
+  if job.pieces.is_empty() { prove level < job.target and added_steps(other) >= size }
 }
 
 // The fineness of the poorest metal in the richest stretch.
@@ -214,17 +237,18 @@ proof fn richest_meets_the_bound(job: Job, lots: [Lot], size: Steps, end: Int) {
 }
 
 proof fn pure_scrap_is_above(job: Job, lots: [Lot], level: Int) {
-  claim gold_above(job, lots, level) >= pure_steps(job, lots) * (job.target - level)
+  require level <= job.target
+  claim gold_above(job, lots, level)
+    >= pure_steps(job, lots) * (job.target - level) + gold_above(job, lots, job.target)
 
   if lots.size > 0 { pure_scrap_is_above(job, lots[..lots.size - 1], level) }
 }
 
 // A heavier mix only spreads the gold above the level more thinly.
 proof fn is_no_richer(job: Job, lots: [Lot], size: Steps, level: Int, gold: Int, other: Mix) {
-  require size == job.asked_steps()
-  require is_permutation(lots, job.scrap), is_on_hand(job, other), is_heavy_enough(job, other)
-  require level >= job.fine_gold, gold == level * size + gold_above(job, lots, level)
-  require gold < size * job.target
+  require is_permutation(lots, job.scrap), is_on_hand(job, other), added_steps(other) >= size
+  require job.fine_gold <= level < job.target, gold == level * size + gold_above(job, lots, level)
+  require gold < needed_gold(job, size)
 
   claim gold * added_steps(other) >= added_gold(job, other) * size
   claim not is_pure_enough(job, other)
@@ -232,17 +256,17 @@ proof fn is_no_richer(job: Job, lots: [Lot], size: Steps, level: Int, gold: Int,
   above = gold_above(job, lots, level)
   steps = added_steps(other)
   mix_is_bounded(job, lots, other, level)
-  prove above >= 0 and steps >= size and level < job.target
+  prove above >= 0
+  prove added_gold(job, other) <= level * steps + above
   prove added_gold(job, other) * size <= (level * steps + above) * size
 }
 
 proof fn nothing_beats_the_richest(job: Job, lots: [Lot], size: Steps, end: Int) {
-  require size == job.asked_steps()
-  require is_permutation(lots, job.scrap), is_poorest_first(lots)
+  require is_the_scrap(job, lots), is_worth_trying(job, lots, size)
   require end == steps_of(job, lots) + max(size - purer_steps(job, lots), 0)
-  require gold_at(job, lots, size, end) < size * job.target
+  require 0 <= gold_at(job, lots, size, end) < needed_gold(job, size)
 
-  claim job.fine_gold < job.target and pure_steps(job, job.scrap) < size
+  claim lacks_pure_metal(job)
   claim every other: Mix {
     if is_on_hand(job, other) and is_heavy_enough(job, other) {
       gold_at(job, lots, size, end) * added_steps(other) >= added_gold(job, other) * size
@@ -261,17 +285,21 @@ proof fn nothing_beats_the_richest(job: Job, lots: [Lot], size: Steps, end: Int)
 
   level = richest_level(job, lots, size)
   richest_meets_the_bound(job, lots, size, end)
-  pure_scrap_is_above(job, lots, level)
+  prove not covers_at(job, lots, size, level)
   prove level < job.target
+  prove covers_at(job, lots, size, job.target)
+  pure_scrap_is_above(job, lots, level)
+  prove pure_steps(job, lots) < size
+  prove (piece_steps(job) + size - 1) * job.step.units < least_weight(job)
 }
 
 proof fn more_fine_gold_is_needed(job: Job, lots: [Lot], size: Steps, end: Int) {
-  require size == job.asked_steps()
+  require is_size_of_the_weight(job, size)
   require is_permutation(lots, job.scrap), is_poorest_first(lots)
   require end < steps_of(job, lots) + max(size - purer_steps(job, lots), 0)
-  require gold_at(job, lots, size, end) < size * job.target
+  require gold_at(job, lots, size, end) < needed_gold(job, size)
   claim every other: Mix {
-    if would_do(job, other) { other.fine_gold > end - steps_of(job, lots) }
+    if is_rival(job, size, other) { other.fine_gold > end - steps_of(job, lots) }
   }
 
   if end < steps_of(job, lots) { return }
@@ -279,7 +307,7 @@ proof fn more_fine_gold_is_needed(job: Job, lots: [Lot], size: Steps, end: Int) 
   own_fineness_fits(job, lots, start)
   purer_scrap_is_last(job, lots, start)
   prove every other: Mix {
-    if other.fine_gold <= end - steps_of(job, lots) { not would_do(job, other) }
+    if other.fine_gold <= end - steps_of(job, lots) { not is_rival(job, size, other) }
   } by {
     falls_short_too(job, lots, size, end, fineness_at(job, lots, start), other)
   }
@@ -333,22 +361,63 @@ proof fn later_lots_are_no_poorer(job: Job, lots: [Lot], position: Int, at: Int)
   }
 }
 
-// The scrap that made up for the master alloy is richer than the target, and so is the next step.
+spec fn steps_with_no_gold(job: Job, lots: [Lot]) -> Int {
+  lots.sum(lot => if lot.fineness == 0 { lot.weight.units / job.step.units } else { 0 })
+}
+
+proof fn gold_free_scrap_is_first(job: Job, lots: [Lot], position: Int) {
+  spec gold_free = steps_with_no_gold(job, lots)
+
+  require is_poorest_first(lots)
+
+  claim gold_free <= steps_of(job, lots)
+  claim if lots.last() is some(richest) and richest.fineness == 0 {
+    gold_free == steps_of(job, lots)
+  }
+
+  claim if position <= gold_free or gold_free == steps_of(job, lots) {
+    gold_before(job, lots, position) == 0
+  }
+
+  claim if gold_free <= position < steps_of(job, lots) { fineness_at(job, lots, position) > 0 }
+
+  if lots.size > 0 {
+    gold_free_scrap_is_first(job, lots[..lots.size - 1], position)
+  }
+}
+
+// Scrap that's left while master alloy goes in is richer than this.
+spec fn floor_of_leftovers(job: Job) -> Int {
+  if job.pieces.is_empty() { job.target } else { 0 }
+}
+
+// The stretch has all the gold that it needs, and takes any scrap that has none.
+spec fn is_enough(job: Job, lots: [Lot], size: Steps, end: Int) -> Bool {
+  if needed_gold(job, size) > 0 {
+    gold_at(job, lots, size, end) >= needed_gold(job, size)
+  } else {
+    end == steps_with_no_gold(job, lots)
+  }
+}
+
+// The next step is at least as rich as the scrap that made up for the master alloy.
 proof fn next_step_is_rich(job: Job, lots: [Lot], size: Steps, end: Int) {
-  require is_poorest_first(lots), 0 <= end < size, end <= steps_of(job, lots)
-  require gold_before(job, lots, end) >= size * job.target
-  claim fineness_at(job, lots, end) > job.target
+  require is_poorest_first(lots), 0 <= end < size, end < steps_of(job, lots)
+  require is_enough(job, lots, size, end)
+  claim fineness_at(job, lots, end) > floor_of_leftovers(job)
 
   level = fineness_at(job, lots, end)
+  gold_free_scrap_is_first(job, lots, end)
   own_fineness_fits(job, lots, end)
   no_gold_past_the_scrap(job, lots, steps_of(job, lots))
   all_scrap_is_bounded(job, lots, level)
+  prove gold_at(job, lots, size, end) == gold_before(job, lots, end)
   prove gold_before(job, lots, end) <= level * end
 }
 
 proof fn more_scrap_has_more_gold(job: Job, lots: [Lot], size: Steps, end: Int, other: Mix) {
   require is_permutation(lots, job.scrap), is_poorest_first(lots), 0 <= end < size
-  require gold_at(job, lots, size, end) >= size * job.target
+  require is_enough(job, lots, size, end)
   require is_on_hand(job, other), scrap_steps(other) > min(end, steps_of(job, lots))
   claim added_gold(job, other) > gold_at(job, lots, size, end)
 
@@ -364,11 +433,11 @@ proof fn more_scrap_has_more_gold(job: Job, lots: [Lot], size: Steps, end: Int, 
 
 proof fn scrap_comes_first(job: Job, lots: [Lot], size: Steps, end: Int, portions: [Portion]) {
   require is_permutation(lots, job.scrap), is_poorest_first(lots), 0 <= end < size
-  require gold_at(job, lots, size, end) >= size * job.target
+  require is_enough(job, lots, size, end)
   require takes_all_before(job, lots, end, portions)
   claim every portion in portions {
     if leaves_a_step(job, portion) {
-      portion.lot.fineness > job.target and end < steps_of(job, lots)
+      portion.lot.fineness > floor_of_leftovers(job) and end < steps_of(job, lots)
     }
   }
 
@@ -382,7 +451,7 @@ proof fn scrap_comes_first(job: Job, lots: [Lot], size: Steps, end: Int, portion
 
   prove every i in 0..portions.size {
     if leaves_a_step(job, portions[i]) {
-      lots[i].fineness > job.target and end < steps_of(job, lots)
+      lots[i].fineness > floor_of_leftovers(job) and end < steps_of(job, lots)
     }
   } by {
     later_lots_are_no_poorer(job, lots, end, i)
