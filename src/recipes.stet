@@ -311,7 +311,6 @@ fn Job.steps_to_add(self, lots: [Lot]) -> Steps {
 
   if @pieces.is_empty() {
     proof nothing_to_bring_up(self, lots)
-    proof more_steps_cover_too(self, lots, 0, @asked_steps())
     return @asked_steps()
   }
 

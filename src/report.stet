@@ -161,8 +161,6 @@ fn piece_rows(job: Job) -> List<Row> {
 
   var listed = List<Row>()
   for at, piece in job.pieces {
-    invariant listed.size == at
-    invariant every i in 0..listed.size { shows_piece(job, listed[i], job.pieces[i]) }
     invariant weight_in(listed) == job.pieces[..at].sum(each => each.steps) * job.step.units
     invariant gold_in(listed)
       == job.pieces[..at].sum(each => each.steps * each.fineness) * job.step.units
@@ -182,7 +180,6 @@ fn scrap_rows(job: Job, scrap: [Portion]) -> List<Row> {
 
   var listed = List<Row>()
   for at, portion in reverse scrap {
-    invariant listed.size == scrap.size - at
     invariant every i in 0..listed.size { shows_scrap(job, listed[i], scrap[scrap.size - 1 - i]) }
     invariant weight_in(listed) == scrap[at..].sum(each => each.steps) * job.step.units
     invariant gold_in(listed)

@@ -47,21 +47,11 @@ spec fn splits_at(lots: [Lot], at: Int, level: Int) -> Bool {
 proof fn nothing_to_bring_up(job: Job, lots: [Lot]) {
   require needed_gold(job, 0) <= 0
   claim is_fewest_to_bring_up(job, lots, 0)
-
-  prove every level: Int { covers_at(job, lots, 0, level) } by {
-    prove gold_above(job, lots, level) >= 0
-  }
 }
 
 proof fn more_steps_cover_too(job: Job, lots: [Lot], fewest: Int, size: Int) {
   require covers(job, lots, fewest), fewest <= size
   claim covers(job, lots, size)
-
-  prove every level: Int {
-    if level >= job.target and level >= job.fine_gold { covers_at(job, lots, size, level) }
-  } by {
-    prove covers_at(job, lots, fewest, level)
-  }
 }
 
 proof fn all_above(job: Job, lots: [Lot], level: Int) {
@@ -81,9 +71,7 @@ proof fn makes_up_the_shortfall(job: Job, lots: [Lot], at: Int, level: Int, othe
 
   nothing_above(job, lots[..at], level)
   all_above(job, lots[at..], level)
-  prove gold_above(job, lots, level) == gold_above(job, lots[at..], level)
   mix_is_bounded(job, lots, other, level)
-  prove added_gold(job, other) <= level * added_steps(other) + gold_above(job, lots, level)
 }
 
 proof fn shortfall_remains(job: Job, lots: [Lot], at: Int) {
@@ -118,17 +106,11 @@ proof fn richest_first_covers(
   claim covers_at(job, lots, steps_of(job, lots[at..]) + steps, level)
 
   all_scrap_is_bounded(job, lots[at..], level)
-  prove gold_above(job, lots, level)
-    == gold_above(job, lots[..at], level) + gold_above(job, lots[at..], level)
   prove gold_above(job, lots[..at], level) >= 0
   if fineness != job.fine_gold {
     available = lots[at - 1].weight.units / job.step.units
     prove steps * (fineness - level) <= available * max(fineness - level, 0)
-    prove gold_above(job, lots[..at - 1], level) >= 0
-    prove gold_above(job, lots[..at], level) >= available * max(fineness - level, 0)
   }
-
-  prove steps * (fineness - level) <= gold_above(job, lots[..at], level)
 }
 
 proof fn richest_first_is_fewest(job: Job, lots: [Lot], at: Int, fineness: Int, steps: Int) {
@@ -155,8 +137,6 @@ proof fn richest_first_is_fewest(job: Job, lots: [Lot], at: Int, fineness: Int, 
 
   if job.fine_gold <= job.target {
     all_above(job, lots[at..], fineness)
-    prove pure_steps(job, lots[..at - 1]) >= 0
-    prove pure_steps(job, lots[..at]) >= steps
     prove pure_steps(job, lots) == pure_steps(job, lots[..at]) + pure_steps(job, lots[at..])
   }
 }

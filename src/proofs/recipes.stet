@@ -142,11 +142,7 @@ proof fn fine_gold_fits(job: Job, lots: [Lot]) {
   rest = lots[..lots.size - 1]
   no_gold_past_the_scrap(job, rest, steps_of(job, rest))
   no_gold_past_the_scrap(job, rest, steps_of(job, lots))
-  if last.fineness <= job.fine_gold {
-    nothing_above(job, lots, job.fine_gold)
-  } else {
-    fine_gold_fits(job, rest)
-  }
+  if last.fineness > job.fine_gold { fine_gold_fits(job, rest) }
 }
 
 proof fn purer_scrap_is_last(job: Job, lots: [Lot], position: Int) {
@@ -286,11 +282,12 @@ proof fn nothing_beats_the_richest(job: Job, lots: [Lot], size: Steps, end: Int)
   level = richest_level(job, lots, size)
   richest_meets_the_bound(job, lots, size, end)
   prove not covers_at(job, lots, size, level)
+
+  // So the richest mix already has metal that's below the target, and more of it can't help.
   prove level < job.target
   prove covers_at(job, lots, size, job.target)
   pure_scrap_is_above(job, lots, level)
   prove pure_steps(job, lots) < size
-  prove (piece_steps(job) + size - 1) * job.step.units < least_weight(job)
 }
 
 proof fn more_fine_gold_is_needed(job: Job, lots: [Lot], size: Steps, end: Int) {
