@@ -18,6 +18,20 @@ Build it with `stet build -o out/melt`, and give it one `--scrap WEIGHT@FINENESS
     $ out/melt --weight 10 --karat 24 --step 0.01 --fine-gold 999.9
     melt: can't make 10.00 of 24k: the fine gold is only 23.9976k, and no weighable scrap is pure enough. The richest weighable mix of 10.00 or more is 23.997k (999.9 fine).
 
+Give it one `--piece WEIGHT@FINENESS` for each piece that must go in whole, such as a customer's old
+ring. With a piece, you can leave `--weight` out to get whatever they make.
+
+    $ out/melt --weight 8 --karat 18 --step 0.01 --fine-gold 999.9 --piece 6@585 --scrap 30@9k
+    Ingredient       Karat  Fineness  On hand  Weigh out
+    Piece           14.04k       585     6.00       6.00
+    Scrap               9k       375    30.00       0.00
+    Fine gold     23.9976k     999.9                3.97
+    Master alloy        0k         0                0.00
+
+    Weight: 9.97, which is 1.97 over the target
+    Purity: 18.005k (750.21 fine), which is 0.005k over the target
+    The melt is heavier than you asked for, to bring the pieces up to 18k.
+
 - **Weights** are all in the unit that your scale reads, with up to 6 decimal places, and up to a
   trillion. The weight that you want has to be at least one step, but a lot of scrap may be lighter.
   Nothing is added for loss in the melt.
@@ -29,43 +43,62 @@ Build it with `stet build -o out/melt`, and give it one `--scrap WEIGHT@FINENESS
 - **A karat** is exactly 1/24, so 14 is just under the 585 hallmark. For 585, ask for `--karat 585`.
 - **Scrap comes first.** Rich and poor lots are blended, starting with those nearest the target. Fine
   gold and master alloy go in only where the scrap is too poor, too rich or too little.
+- **A piece** has to weigh a whole number of steps, above zero. The melt starts from the largest of
+  the weight that you asked for, the pieces' weight, and the most that their own gold makes at your
+  karat. If no mix of that weight reaches the karat, you get the lightest heavier one that does,
+  which may be far more than you asked for. The rest is chosen as above, aiming at the purity that
+  brings the whole melt to your karat. A melt with pieces is refused if it'd weigh over a trillion.
 - **Any excess** of weight or purity is shown under the recipe. A shown purity is rounded down.
 
 It exits with 1 if the target can't be reached, 2 for a wrong option, and 3 if the recipe couldn't
 be written. A closed pipe ends it with 141.
 
 ## What's proved
-These hold for any target, scale and scrap.
+These hold for any target, scale, scrap and pieces.
 
 **What you type.** Each weight, fineness and target is taken at exactly its value, in any of its
-forms, for the option that you gave it to, and no lot is dropped. A purity that's accepted both as a
-target and for an ingredient means the same in both places, and a bare 1 is never taken for one.
-The recipe that's printed is the one for those numbers. Once they're accepted, you get a recipe or a
-refusal, unless writing it fails.
+forms, for the option that you gave it to, and no lot or piece is dropped. A purity that's accepted
+both as a target and for an ingredient means the same in both places, and a bare 1 is never taken
+for one. The recipe that's printed is the one for those numbers. Once they're accepted, you get a
+recipe or a refusal, unless writing it fails.
 
 **The recipe,** recomputed exactly from the text in the table's Karat and Weigh out cells:
-- The mix is at or above the target, however you wrote it.
+- The whole melt, pieces included, is at or above the target, however you wrote it.
 - Every amount is a whole number of scale steps.
+- Each piece is listed once, above the scrap and in the order that you gave them, and goes in whole.
 - Each lot is listed once, as you gave it, and isn't drawn on for more than it weighs.
-- The total is at least the target weight, and less than one step more. It's never twice the target
-  weight, since a weight below one step gets neither a recipe nor a refusal.
+- The total is at least the target weight. A weight below one step gets neither a recipe nor a
+  refusal.
+  - With no pieces, it's less than one step more, and never twice the target weight.
+  - With pieces, it's at least all the whole steps that their own gold makes, and at most a trillion.
+    It's more than their gold makes only if no lighter mix of your weight or more, with every piece
+    in it, reaches the target.
 - The gold beyond what the karat needs weighs less than one step.
-- No weighable mix that's heavy and pure enough has less fine gold.
-- If master alloy goes in while a step of scrap is left, that scrap is richer than the target, and
-  no fine gold goes in. Any mix with more scrap would have more gold in it.
+- No weighable mix that's heavy and pure enough has less fine gold. With pieces, that's among mixes
+  of the same weight.
+- If master alloy goes in while a step of scrap is left, no fine gold goes in, and any mix with more
+  scrap would have more gold in it. With no pieces, that scrap is richer than the target.
 
-**The lines under the table.** The Weight line gives the total and its excess exactly. The Purity
-line's karat and excess are never too high, and are less than 0.001k too low. Each line says
-"exactly the target" only when that's so. No figure in parts per thousand is too high.
+**The lines under the table.** The Weight line gives the total exactly, and its excess if you gave a
+weight. The Purity line's karat and excess are never too high, and are less than 0.001k too low.
+Each line says "exactly the target" only when that's so. No figure in parts per thousand is too
+high. The line that says why the melt is heavier has words just when it's a step or more over your
+weight, and they're the right ones of "hold", "up" and "down", with your karat.
 
 **A refusal:**
-- A target is refused only if no weighable mix of your weight or more reaches it. A lighter one may.
-  The command exits with 1 only then, and prints no recipe.
-- The fine gold is then below the target, and what's said of the scrap that's pure enough is true:
-  there isn't one step of it, there's less than you asked for, or there's enough until it's weighed
-  in whole steps.
-- The richest mix is on hand, and no weighable mix of the weight that's named, or more, is richer.
-  Its karat is never shown too high, or as reaching the target.
+- A target is refused only if no weighable mix of your weight or more, with every piece in it,
+  reaches it, or if a melt with pieces would weigh over a trillion. A lighter one may reach it. The
+  command exits with 1 only then, and prints no recipe.
+- With no pieces, the fine gold is then below the target, and what's said of the scrap that's pure
+  enough is true: there isn't one step of it, there's less than you asked for, or there's enough
+  until it's weighed in whole steps. The richest mix is on hand, and no weighable mix of the weight
+  that's named, or more, is richer. Its karat is never shown too high, or as reaching the target.
+- With pieces, the reason that's found is true. Putting it into words is only tested. It's one of:
+  - The pieces are below the target, the fine gold isn't above it, and no mix brings them up.
+  - The fine gold is below the target, and the pieces and the weighable scrap that's pure enough
+    weigh less than you asked for.
+  - No melt of up to a trillion holds the pieces, thins them as far as their gold goes, and has your
+    weight and karat.
 
 **Working out the amounts** always ends, with a recipe or a refusal, and never overflows.
 
@@ -77,9 +110,12 @@ The proofs take Stet's reading of a decimal number as right.
 - Putting the table's cells under the right headings and in order of fineness, lining them up,
   joining the table to the lines under it, and how many places a number is shown to.
 - Joining a refusal's parts, the target and fine gold that it quotes, and printing it.
-- That the lots nearest the target are drawn on first.
-- That reading and printing finish, up to the largest weights and with 20,000 lots. Overflow there
-  is checked at run time, and would stop the program rather than give a wrong recipe.
+- That the lots nearest the target, or the purity that the pieces call for, are drawn on first.
+- That pieces which no weight could bring up are told so, and not that the melt is too heavy.
+- That reading and printing finish, up to the largest weights and with 20,000 lots and as many
+  pieces. Overflow there is checked at run time, and would stop the program rather than give a wrong
+  recipe.
 
-Three tests run the command on generated jobs, to any decimal place and in every spelling of a
-fineness and a target. They check every word and figure of the answer from what was typed and printed alone.
+Five tests run the command on generated jobs, to any decimal place and in every spelling of a
+fineness and a target, and two of them have pieces. They check every word and figure of the answer
+from what was typed and printed alone. Two more compare small jobs with a search of every mix.
