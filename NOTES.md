@@ -1,7 +1,12 @@
 # Notes
 
 ## Open questions
-None.
+**What should `--stamp` say for a melt that's below its target's mark?** 14k is 583.3 fine, which is
+within 5 of 585, so the ticket would have "stamp it 585" on a melt of 583.4. That overstates the
+purity, against rule 8, and rule 11 forbids making the melt richer. So such a melt gets "no standard
+mark". This hits most melts of 14k and 10k, and any other target that's just under a mark. Asking
+for `--karat 585` or `--karat 417` always gets the mark. If you'd rather have other words there, or
+your law allows a tolerance below the mark, say so.
 
 ## Rules that must always hold
 1. However I write my target, the whole melt, pieces included, is never below it, even slightly.
@@ -17,9 +22,12 @@ None.
    and the gold beyond my karat weighs less than one scale step.
 7. Scrap comes first. I'm told to add master alloy while I have scrap left only if more scrap would
    put more gold in the melt. With no pieces, that scrap is also richer than my karat.
-8. The Weight and Purity lines describe the amounts above them, and never overstate the purity.
+8. The Weight and Purity lines describe the amounts above them, and never overstate the purity. So
+   I'm never told to stamp a mark that the whole melt is below, even slightly.
 9. A purity that's accepted both as a target and for an ingredient means the same in both places.
 10. Every piece that I give goes into the melt, whole and once.
+11. Asking for the mark never changes an amount in my recipe, or whether I get one.
+12. Two ways of writing the same target get the same mark.
 
 ## Other rules
 - Master alloy is gold-free, and its fineness isn't asked for.
@@ -33,5 +41,7 @@ None.
 - If no weight at all could bring the pieces up to the karat, the refusal says that, and not that
   the melt is too heavy, unless the pieces alone weigh over a trillion.
 - A mix's karat is shown to thousandths, or to as many places as the target has.
+- The mark is the standard one within 5 parts per thousand of the target, with exactly 5 counting.
+  A richer melt never gets a higher mark, and a melt that's below the mark never gets a lower one.
 - An option other than `--scrap` and `--piece` that's given twice is refused.
 - A number may have a plus sign or an exponent, as in `1.5e3`.
