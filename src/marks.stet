@@ -1,0 +1,19 @@
+// Chooses the fineness mark that's stamped on the finished work.
+import ./measures { Fineness, pure_gold }
+
+// A mark is in parts per thousand.
+pub type Mark = Int where 0 < it < 1000
+
+const standard_marks: List<Mark> = [333, 375, 417, 585, 750, 875, 916, 999]
+const one_per_thousand = pure_gold / 1000
+const max_distance = 5 * one_per_thousand
+
+// The standard mark that's near the target, if the melt is fine enough to carry it. A target may be
+// a little under its mark, as 14k is under 585, so reaching the target isn't enough.
+pub fn mark_for(target: Fineness, melt: Fineness) -> Mark? {
+  mark = try standard_marks.first_where(each => {
+    (each * one_per_thousand - target).abs() <= max_distance
+  })
+
+  if melt >= mark * one_per_thousand { mark } else { none }
+}
