@@ -22,11 +22,11 @@ fn main() -> u8 {
     any cli.read<Options>(_, _, _, _, _) returned given { means_job(given, job) }
   }
 
-  claim before report.recipe(job, mix) { recipes.plan(job) returned mix }
+  claim before report.recipe(job, mix, _) { recipes.plan(job) returned mix }
   claim before report.refusal(job, why) { recipes.plan(job) failed why }
 
   // However the target was written, the metal that's weighed out isn't below it.
-  claim before report.recipe(job, mix) {
+  claim before report.recipe(job, mix, _) {
     every cli.read<Options>(_, _, _, _, _) returned given {
       every meant: Int {
         if means_target(given.karat, meant) {
@@ -38,7 +38,7 @@ fn main() -> u8 {
 
   // With no pieces, rounding up to the scale never doubles the weight that was asked for. A job
   // gets no answer unless its weight is a step or more.
-  claim before report.recipe(job, mix) {
+  claim before report.recipe(job, mix, _) {
     if job.pieces.is_empty() {
       total_steps(job, mix) * job.step.units < 2 * least_weight(job)
     }
@@ -49,8 +49,10 @@ fn main() -> u8 {
   }
 
   // A recipe is printed whole and by itself, or else the exit code says that it was lost.
-  claim every recipes.plan(job) returned mix {
-    result == 3 or result == 0 and io.printed() == report.recipe(job, mix).bytes
+  claim every cli.read<Options>(_, _, _, _, _) returned given {
+    every recipes.plan(job) returned mix {
+      result == 3 or result == 0 and io.printed() == report.recipe(job, mix, given.stamp).bytes
+    }
   }
 
   claim if recipes.plan failed _ { result == 1 and io.printed() == "".bytes }
@@ -61,10 +63,17 @@ fn main() -> u8 {
   claim if result == 3 { io.with_stdout failed _ }
 
   given = cli.read<Options>("melt", reject_repeats: true) catch e { return cli.report(e) }
+
+  // `reject_repeats` lets a flag through. An option's value can't be a word that starts with --, so
+  // each of these is the flag.
+  if Env.args().count(argument => argument == "--stamp") > 1 {
+    return cli.report(cli.invalid("melt", "--stamp was given twice"))
+  }
+
   job = given.job() catch e { return report_error(invalid_option, e.message()) }
   mix = recipes.plan(job) catch e { return report_error(out_of_reach, report.refusal(job, e)) }
 
-  recipe = report.recipe(job, mix)
+  recipe = report.recipe(job, mix, with_mark: given.stamp)
   io.with_stdout(print => print(recipe)) catch e {
     return report_error(output_lost, "the recipe is incomplete: {e.text()}")
   }

@@ -14,6 +14,7 @@ pub data Options {
   fine_gold: Text,    // the fineness of your fine gold, such as 999.9
   scrap: List<Text>,  // a lot of scrap on hand, such as 4.2@14k
   piece: List<Text>,  // a piece that must go in whole, such as 3.4@9k
+  stamp: Bool,        // say which standard mark to stamp, if the melt is fine enough for it
 } where weight is not none or not piece.is_empty(), "--weight is needed"
 
 pub Options is cli.Cli {
@@ -22,7 +23,8 @@ pub Options is cli.Cli {
   step as "--step WEIGHT",
   fine_gold as "-f --fine-gold FINENESS",
   scrap as "-s --scrap WEIGHT@FINENESS",
-  piece as "--piece WEIGHT@FINENESS"
+  piece as "--piece WEIGHT@FINENESS",
+  stamp as "--stamp"
 }
 
 pub table Expected | description: Str {

@@ -1,5 +1,6 @@
 // Words a recipe, or the reason that there's none, for the goldsmith.
 import unicode
+import ./marks
 import ./measures {
   Fineness, Millionths, PositiveWeight, is_per_thousand_of, karat_text, karats_in, millionths_in,
   per_thousand_text, weight_text,
@@ -37,7 +38,7 @@ spec fn shows_piece(job: Job, row: Row, piece: Piece) -> Bool {
     and millionths_in(row.on_hand.bytes) == amount_in(row)
 }
 
-pub fn recipe(job: Job, mix: Mix) -> Text {
+pub fn recipe(job: Job, mix: Mix, with_mark: Bool) -> Text {
   proved require is_the_weight(job, mix), is_pure_enough(job, mix), is_on_hand(job, mix)
 
   var cells: List<List<Text>> = [["Ingredient", "Karat", "Fineness", "On hand", "Weigh out"]]
@@ -46,7 +47,8 @@ pub fn recipe(job: Job, mix: Mix) -> Text {
   }
 
   ingredients = unicode.format_table(cells, [:left, :right, :right, :right, :right])
-  summary = "Weight: {weight_summary(job, mix)}\nPurity: {purity_summary(job, mix)}\n"
+  mark = if with_mark { mark_note(job, mix) } else { "" }
+  summary = "Weight: {weight_summary(job, mix)}\nPurity: {purity_summary(job, mix)}{mark}\n"
   "{ingredients}\n{summary}{extra_weight_line(job, mix)}"
 }
 
@@ -294,6 +296,13 @@ fn purity_summary(job: Job, mix: Mix) -> Text {
   }
 
   "{shown}, which is less than {karat_text(last_place(job))} over the target"
+}
+
+fn mark_note(job: Job, mix: Mix) -> Text {
+  proved require is_the_weight(job, mix)
+
+  mark = marks.mark_for(job.target, fineness_of(job, mix)) else return "; no standard mark"
+  "; stamp it {mark}"
 }
 
 fn purity_text(job: Job, mix: Mix) -> Text {

@@ -10,7 +10,7 @@ const ten_of_18k = Job {
 
 fn answer(job: Job) -> Text {
   mix = recipes.plan(job) catch e { return refusal(job, e) }
-  recipe(job, mix)
+  recipe(job, mix, with_mark: false)
 }
 
 test "a recipe lists every ingredient, with the richest scrap first" {
