@@ -152,6 +152,23 @@ fn Order.check_with_pieces(self, run: CommandResult) {
   expect notes == ["The melt is heavier than you asked for, to {purpose}."]
 }
 
+// What the job has to print with --stamp, given what it printed without.
+pub fn Order.stamped(self, plain: CommandResult) -> CommandResult {
+  if plain.exit_code != 0 { return plain }
+  (mix, _) = @read_recipe(plain)
+  purity = @purity_line(mix)
+  CommandResult { stdout: plain.stdout.replace(purity, "{purity}; {@mark(mix)}") }
+}
+
+fn Order.mark(self, mix: [Metal]) -> Text {
+  for mark in [333, 375, 417, 585, 750, 875, 916, 999] {
+    is_near = (mark - 5) * 24_000 <= @karat <= (mark + 5) * 24_000
+    if is_near and gold_in(mix) >= i128(weight_of(mix)) * mark * 24_000 { return "stamp it {mark}" }
+  }
+
+  "no standard mark"
+}
+
 fn Order.starting_weight(self) -> i128 {
   thinned = gold_in(@pieces) / (i128(@karat) * @step) * @step
   max(max(thinned, @weight.round_up(@step)), weight_of(@pieces))

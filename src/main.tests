@@ -502,11 +502,16 @@ fn check_answer(order: Order, spelling: Spelling) {
   with_tool(() => {
     run = run_command(order.arguments(spelling))
     order.check(run)
+    stamped = order.stamped(run)
 
     // The answer is the same, word for word, however the target is written.
     for target_spelling in Spelling.all {
-      expect run_command(order.arguments(spelling, target_spelling)) == run
+      arguments = order.arguments(spelling, target_spelling)
+      expect run_command(arguments) == run
+      expect run_command("{arguments} --stamp") == stamped
     }
+
+    expect run_command("{order.arguments(spelling)} --stamp") == stamped
   })
 
   // That was only a wrong option, so try the job that was meant too.
@@ -645,6 +650,30 @@ test "the printed answer keeps the rules, for pieces to any decimal place" (
 
   for _ in 0..rng.between(1, 4) {
     weight = draw(edit rng, 1, heaviest / 3).round_up(step)
+    order.pieces.push(Metal { weight, fineness: draw_fineness(edit rng, 0) })
+  }
+
+  check_answer(order, spelling)
+}
+
+// The target is up to 6 parts per thousand from a mark, and the scale may be coarse enough to carry
+// the melt past it.
+test "the printed answer keeps the rules, for targets near a mark" (seed: u64, spelling: Spelling)
+    with scenarios {
+  var rng = random.new(seed)
+  mark = [333, 375, 417, 585, 750, 875, 916, 999][rng.below(8)]
+  karat = (mark + rng.between(-6, 6)) * 24_000 + [-24, -1, 0, 0, 1, 24][rng.below(6)]
+  step = 10.pow(rng.between(3, 6))
+  var order = Order {
+    weight: draw(edit rng, step, 20_000_000),
+    karat: min(karat, 24_000_000),
+    step,
+    fine_gold: 23_997_600,
+    scrap: [Metal { weight: draw(edit rng, 0, 20_000_000), fineness: mark * 24_000 }],
+  }
+
+  if rng.chance(0.5) {
+    weight = draw(edit rng, 1, 20_000_000).round_up(step)
     order.pieces.push(Metal { weight, fineness: draw_fineness(edit rng, 0) })
   }
 

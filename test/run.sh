@@ -52,6 +52,10 @@ expect_exit 0 "$PROGRAM" -k 18 --step 0.000001 -f 24k $pieces $lots
 expect_text out 'Weight: 1000000000000.000000'
 expect_text out 'Purity: 18k (750 fine), exactly the target'
 
+sed '$s/$/; stamp it 750/' out > stamped
+expect_exit 0 "$PROGRAM" -k 18 --step 0.000001 -f 24k $pieces $lots --stamp
+cmp out stamped
+
 expect_exit 1 "$PROGRAM" -k 18 --step 0.000001 -f 24k $pieces --piece 0.000001@18k $lots
 expect_text err 'over a trillion'
 
