@@ -8,9 +8,20 @@ const standard_marks: List<Mark> = [333, 375, 417, 585, 750, 875, 916, 999]
 const one_per_thousand = pure_gold / 1000
 const max_distance = 5 * one_per_thousand
 
+// The mark is a standard one, within 5 parts per thousand of the target. This shares no constant
+// with the code.
+pub spec fn is_mark_of(target: Int, mark: Int) -> Bool {
+  mark is 333 | 375 | 417 | 585 | 750 | 875 | 916 | 999
+    and (mark - 5) * 24_000 <= target <= (mark + 5) * 24_000
+}
+
 // The standard mark that's near the target, if the melt is fine enough to carry it. A target may be
 // a little under its mark, as 14k is under 585, so reaching the target isn't enough.
 pub fn mark_for(target: Fineness, melt: Fineness) -> Mark? {
+  claim every wanted: Mark {
+    (result == wanted) == (is_mark_of(target, wanted) and melt >= wanted * 24_000)
+  }
+
   mark = try standard_marks.first_where(each => {
     (each * one_per_thousand - target).abs() <= max_distance
   })

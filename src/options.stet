@@ -91,6 +91,15 @@ pub fn Options.job(self) -> Job {
   Job { weight, target: karat, step, fine_gold, scrap, pieces }
 }
 
+// Asking for the mark changes neither the job nor whether it's accepted.
+pub fn ignores_stamp(given: Options) -> Bool {
+  claim result
+
+  with_stamp: Job? = Options { ..given, stamp: true }.job() catch _ { none }
+  without: Job? = Options { ..given, stamp: false }.job() catch _ { none }
+  with_stamp == without
+}
+
 fn positive_weight(option: Str, given: Str) -> PositiveWeight {
   if measures.read_weight(given) is some(weight) and weight > 0 { return weight }
   fail Invalid { option, given, expected: :positive_weight }

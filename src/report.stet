@@ -1,6 +1,6 @@
 // Words a recipe, or the reason that there's none, for the goldsmith.
 import unicode
-import ./marks
+import ./marks { is_mark_of }
 import ./measures {
   Fineness, Millionths, PositiveWeight, is_per_thousand_of, karat_text, karats_in, millionths_in,
   per_thousand_text, weight_text,
@@ -39,6 +39,24 @@ spec fn shows_piece(job: Job, row: Row, piece: Piece) -> Bool {
 }
 
 pub fn recipe(job: Job, mix: Mix, with_mark: Bool) -> Text {
+  spec up_to_mark = "{ingredient_table(job, mix)}\nWeight: {weight_summary(job, mix)}\n"
+    + "Purity: {purity_summary(job, mix)}"
+
+  proved require is_the_weight(job, mix), is_pure_enough(job, mix), is_on_hand(job, mix)
+
+  // Asking for the mark adds it to the end of the Purity line, and changes nothing else.
+  claim if with_mark {
+    result == "{up_to_mark}{mark_note(job, mix)}\n{extra_weight_line(job, mix)}"
+  } else {
+    result == "{up_to_mark}\n{extra_weight_line(job, mix)}"
+  }
+
+  mark = if with_mark { mark_note(job, mix) } else { "" }
+  summary = "Weight: {weight_summary(job, mix)}\nPurity: {purity_summary(job, mix)}{mark}\n"
+  "{ingredient_table(job, mix)}\n{summary}{extra_weight_line(job, mix)}"
+}
+
+fn ingredient_table(job: Job, mix: Mix) -> Text {
   proved require is_the_weight(job, mix), is_pure_enough(job, mix), is_on_hand(job, mix)
 
   var cells: List<List<Text>> = [["Ingredient", "Karat", "Fineness", "On hand", "Weigh out"]]
@@ -46,10 +64,7 @@ pub fn recipe(job: Job, mix: Mix, with_mark: Bool) -> Text {
     cells.push([row.name, row.karat, row.fineness, row.on_hand, row.amount])
   }
 
-  ingredients = unicode.format_table(cells, [:left, :right, :right, :right, :right])
-  mark = if with_mark { mark_note(job, mix) } else { "" }
-  summary = "Weight: {weight_summary(job, mix)}\nPurity: {purity_summary(job, mix)}{mark}\n"
-  "{ingredients}\n{summary}{extra_weight_line(job, mix)}"
+  unicode.format_table(cells, [:left, :right, :right, :right, :right])
 }
 
 pub fn refusal(job: Job, why: Refusal) -> Text {
@@ -298,8 +313,23 @@ fn purity_summary(job: Job, mix: Mix) -> Text {
   "{shown}, which is less than {karat_text(last_place(job))} over the target"
 }
 
+// The whole melt has at least `mark` parts of gold in a thousand.
+spec fn reaches_mark(job: Job, mix: Mix, mark: Int) -> Bool {
+  total_gold(job, mix) * 1000 >= total_steps(job, mix) * 24_000_000 * mark
+}
+
 fn mark_note(job: Job, mix: Mix) -> Text {
   proved require is_the_weight(job, mix)
+  claim every mark: Int {
+    if is_mark_of(job.target, mark) and reaches_mark(job, mix, mark) {
+      result == "; stamp it {mark}"
+    }
+  }
+
+  // The work is never stamped as finer than it is, or with another target's mark.
+  claim result == "; no standard mark" or any mark: Int {
+    result == "; stamp it {mark}" and reaches_mark(job, mix, mark) and is_mark_of(job.target, mark)
+  }
 
   mark = marks.mark_for(job.target, fineness_of(job, mix)) else return "; no standard mark"
   "; stamp it {mark}"
