@@ -32,6 +32,16 @@ ring. With a piece, you can leave `--weight` out to get whatever they make.
     Purity: 18.005k (750.21 fine), which is 0.005k over the target
     The melt is heavier than you asked for, to bring the pieces up to 18k.
 
+Add `--stamp` to end the Purity line with the fineness mark to stamp on the work.
+
+    $ out/melt --weight 12 --karat 22 --step 0.01 --fine-gold 999.9 --stamp
+    Ingredient       Karat  Fineness  On hand  Weigh out
+    Fine gold     23.9976k     999.9               11.01
+    Master alloy        0k         0                0.99
+
+    Weight: 12.00, exactly the target
+    Purity: 22.017k (917.408 fine), which is 0.017k over the target; stamp it 916
+
 - **Weights** are all in the unit that your scale reads, with up to 6 decimal places, and up to a
   trillion. The weight that you want has to be at least one step, but a lot of scrap may be lighter.
   Nothing is added for loss in the melt.
@@ -48,6 +58,12 @@ ring. With a piece, you can leave `--weight` out to get whatever they make.
   karat. If no mix of that weight reaches the karat, you get the lightest heavier one that does,
   which may be far more than you asked for. The rest is chosen as above, aiming at the purity that
   brings the whole melt to your karat. A melt with pieces is refused if it'd weigh over a trillion.
+- **The standard marks** are 333, 375, 417, 585, 750, 875, 916 and 999. You get the one that's within
+  5 parts per thousand of your target, and exactly 5 counts, however much richer the melt is. If
+  there's none, as for 15k, the line ends with `; no standard mark`.
+- **A melt that's below its mark** also gets `; no standard mark`, since the stamp would overstate
+  it. That's so for most melts of 14k (583.3) and 10k (416.7). To be sure of those marks, ask for
+  `--karat 585` or `--karat 417`.
 - **Any excess** of weight or purity is shown under the recipe. A shown purity is rounded down.
 
 It exits with 1 if the target can't be reached, 2 for a wrong option, and 3 if the recipe couldn't
@@ -85,6 +101,12 @@ Each line says "exactly the target" only when that's so. No figure in parts per 
 high. The line that says why the melt is heavier has words just when it's a step or more over your
 weight, and they're the right ones of "hold", "up" and "down", with your karat.
 
+**The mark.** With `--stamp`, you're told to stamp a mark just when it's a standard one within 5
+parts per thousand of your target, however you wrote that, and the whole melt is at or above the
+mark. Otherwise you're told that there's none. Those words go at the end of the Purity line, and the
+rest of the recipe is the same as without them. Asking for the mark doesn't change the job that's
+planned, or whether your numbers are accepted.
+
 **A refusal:**
 - A target is refused only if no weighable mix of your weight or more, with every piece in it,
   reaches it, or if a melt with pieces would weigh over a trillion. A lighter one may reach it. The
@@ -105,10 +127,10 @@ weight, and they're the right ones of "hold", "up" and "down", with your karat.
 The proofs take Stet's reading of a decimal number as right.
 
 ## What's only tested
-- Splitting the command line into options, that it's accepted when they're all valid, and the
-  message for a wrong one.
-- Putting the table's cells under the right headings and in order of fineness, lining them up,
-  joining the table to the lines under it, and how many places a number is shown to.
+- Splitting the command line into options, that it's accepted when they're all valid, that
+  `--stamp` can't be given twice, and the message for a wrong one.
+- Putting the table's cells under the right headings and in order of fineness, lining them up, and
+  how many places a number is shown to.
 - Joining a refusal's parts, the target and fine gold that it quotes, and printing it.
 - That the lots nearest the target, or the purity that the pieces call for, are drawn on first.
 - That pieces which no weight could bring up are told so, and not that the melt is too heavy.
@@ -116,6 +138,7 @@ The proofs take Stet's reading of a decimal number as right.
   pieces. Overflow there is checked at run time, and would stop the program rather than give a wrong
   recipe.
 
-Five tests run the command on generated jobs, to any decimal place and in every spelling of a
-fineness and a target, and two of them have pieces. They check every word and figure of the answer
-from what was typed and printed alone. Two more compare small jobs with a search of every mix.
+Six tests run the command on generated jobs, to any decimal place, in every spelling of a fineness
+and a target, and with and without `--stamp`. Three of them have pieces. They check every word and
+figure of the answer from what was typed and printed alone. Two more compare small jobs with a
+search of every mix.
