@@ -70,36 +70,35 @@ It exits with 1 if the target can't be reached, 2 for a wrong option, and 3 if t
 be written. A closed pipe ends it with 141.
 
 ## What's proved
-These hold for any target, scale, scrap and pieces.
+These hold for any target, scale, scrap and pieces. Two jobs that they rely on are only tested:
+splitting the command line into options, and printing the recipe's rows as a table.
 
 **What you type.** Each weight, fineness and target is taken at exactly its value, in any of its
-forms, for the option that you gave it to, and no lot or piece is dropped. A purity that's accepted
-both as a target and for an ingredient means the same in both places, and a bare 1 is never taken
-for one. The recipe that's printed is the one for those numbers. Once they're accepted, you get a
-recipe or a refusal, unless writing it fails.
+forms, and no lot or piece is dropped. A purity that's accepted both as a target and for an
+ingredient means the same in both places. A bare 1 is never accepted as a purity.
 
-**The recipe,** recomputed exactly from the text in the table's Karat and Weigh out cells:
+**The recipe** is worked out from those numbers. Going by the karat and the amount in each row:
 - The whole melt, pieces included, is at or above the target, however you wrote it.
 - Every amount is a whole number of scale steps.
-- Each piece is listed once, above the scrap and in the order that you gave them, and goes in whole.
-- Each lot is listed once, as you gave it, and isn't drawn on for more than it weighs.
+- Each piece has one row, above the scrap and in the order that you gave them, and goes in whole.
+- Each lot has one row, as you gave it, and isn't drawn on for more than it weighs.
 - The total is at least the target weight. A weight below one step gets neither a recipe nor a
   refusal.
   - With no pieces, it's less than one step more, and never twice the target weight.
-  - With pieces, it's at least all the whole steps that their own gold makes, and at most a trillion.
-    It's more than their gold makes only if no lighter mix of your weight or more, with every piece
-    in it, reaches the target.
+  - With pieces, it's at least what their own gold makes at your karat, rounded down to a step, and
+    at most a trillion. If it's more than their gold makes, it's the lightest melt that has your
+    weight, your karat and every piece.
 - The gold beyond what the karat needs weighs less than one step.
 - No weighable mix that's heavy and pure enough has less fine gold. With pieces, that's among mixes
   of the same weight.
-- If master alloy goes in while a step of scrap is left, no fine gold goes in, and any mix with more
-  scrap would have more gold in it. With no pieces, that scrap is richer than the target.
+- If master alloy goes in while some lot has a whole step left, no fine gold goes in, and any mix
+  with more scrap would have more gold in it. With no pieces, that lot is richer than the target.
 
 **The lines under the table.** The Weight line gives the total exactly, and its excess if you gave a
 weight. The Purity line's karat and excess are never too high, and are less than 0.001k too low.
 Each line says "exactly the target" only when that's so. No figure in parts per thousand is too
-high. The line that says why the melt is heavier has words just when it's a step or more over your
-weight, and they're the right ones of "hold", "up" and "down", with your karat.
+high. You're told why the melt is heavier just when it's a step or more over your weight, and the
+reason is the right one: to hold the pieces, or to bring them up or down to your karat.
 
 **The mark.** With `--stamp`, you're told to stamp a mark just when it's a standard one within 5
 parts per thousand of your target, however you wrote that, and the whole melt is at or above the
@@ -109,12 +108,13 @@ planned, or whether your numbers are accepted.
 
 **A refusal:**
 - A target is refused only if no weighable mix of your weight or more, with every piece in it,
-  reaches it, or if a melt with pieces would weigh over a trillion. A lighter one may reach it. The
-  command exits with 1 only then, and prints no recipe.
+  reaches it, or if a melt with pieces would weigh over a trillion. The command exits with 1 only
+  then, and prints no recipe. A smaller weight may still be possible.
 - With no pieces, the fine gold is then below the target, and what's said of the scrap that's pure
   enough is true: there isn't one step of it, there's less than you asked for, or there's enough
-  until it's weighed in whole steps. The richest mix is on hand, and no weighable mix of the weight
-  that's named, or more, is richer. Its karat is never shown too high, or as reaching the target.
+  until it's weighed in whole steps.
+- The "richest weighable mix" that a refusal names can be made from what you have, and no mix of
+  that weight or more is richer. Its karat is never shown too high, or as reaching the target.
 - With pieces, the reason that's found is true. Putting it into words is only tested. It's one of:
   - The pieces are below the target, the fine gold isn't above it, and no mix brings them up.
   - The fine gold is below the target, and the pieces and the weighable scrap that's pure enough
@@ -122,15 +122,17 @@ planned, or whether your numbers are accepted.
   - No melt of up to a trillion holds the pieces, thins them as far as their gold goes, and has your
     weight and karat.
 
-**Working out the amounts** always ends, with a recipe or a refusal, and never overflows.
+**Working out the amounts.** Once your numbers are accepted, this always ends, with a recipe or a
+refusal, and never overflows.
 
 The proofs take Stet's reading of a decimal number as right.
 
 ## What's only tested
-- Splitting the command line into options, that it's accepted when they're all valid, that
-  `--stamp` can't be given twice, and the message for a wrong one.
-- Putting the table's cells under the right headings and in order of fineness, lining them up, and
-  how many places a number is shown to.
+- Splitting the command line: that each value reaches the option that you gave it to, that valid
+  options are accepted, that `--stamp` can't be given twice, and the message for a wrong option.
+- Printing the table: that every row is printed once and in order, with its cells unchanged, lined
+  up and under the right headings.
+- That lots are listed from the richest, and how many places a number is shown to.
 - Joining a refusal's parts, the target and fine gold that it quotes, and printing it.
 - That the lots nearest the target, or the purity that the pieces call for, are drawn on first.
 - That pieces which no weight could bring up are told so, and not that the melt is too heavy.
