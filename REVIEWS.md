@@ -30,3 +30,41 @@ README.md or NOTES.md allows each of these, but they could cost a user. Every ex
 3. **Fine gold never runs out, so a small piece can call for a huge melt.**
    `-w 5 -k 999 --piece 3@9k` asks for 2080.00 of fine gold, with exit 0 and the line that says why
    the melt is heavier. Without `-w`, there's no such line. Should there be a limit?
+
+## 2027-01-06, a second review, of 19ddade
+**No bug found.**
+
+Tried, on the built program, where the review above didn't look:
+- 4,000 jobs of bench size, each compared with close variants: options shuffled and respelled,
+  another unit of weight, a finer scale, one more lot, the printed weight asked for, and the melt
+  given back as a piece. Lots were listed from the richest, and those nearest the aim went in first.
+  Each of 640 refusals named a richest mix that could then be asked for, by either of its figures.
+- Those jobs on builds from before `--stamp`, before `--piece` and before the new forms of `--karat`,
+  wherever the old build has the options. No answer has changed.
+- About 3,200 wrong or refused command lines, which got the same answer with `--stamp` as without,
+  and slips such as `-step`, `--stamp=false`, and two lots after one `-s`.
+- Stet's reading of a number, which the proofs trust: 12,000 spellings, with exponents, hundreds of
+  zeros, and values around 2^63, 2^64 and 2^128 millionths. None was misread. An exponent of four or
+  more digits is a wrong option, even if it's only padded with zeros.
+- A reader that stalls for 70 s, a non-blocking pipe, signals while printing, a terminal, and another
+  locale. The recipe came whole each time. An output file that's cut short exits with 3.
+- 55,000 lots in five orders, among them sorted, reversed and nearly all tied. Each took under 0.4 s.
+
+### For the owner to decide
+The three questions above still stand. In each of these, the recipe is right for what was typed,
+but the real melt could be below its stamp.
+
+1. **Scrap that's marked 916 and typed as `22k` is counted as richer than its mark.** README.md says
+   that a karat is exactly 1/24, but warns only of 14 as a target. The program itself gives 22k the
+   mark 916, which invites treating them as one.
+   `-w 11 -k 18 --step 0.01 -f 999.9 -s 20@22k --stamp` takes 9.00 of scrap and 2.00 of master alloy,
+   and says "exactly the target; stamp it 750". If the scrap is 916, that melt is 749.45. With
+   `-s 20@916`, it takes 9.01, and is safe. Should README.md say to type the mark that's on the metal?
+2. **A piece has to be rounded to the scale, and nothing says which way is safe.**
+   `-k 18 --step 0.1 -f 999.9 --piece 4.46@22k --stamp` is a wrong option. Retyped as the nearest
+   step, 4.5, it adds 1.0 of master alloy, and says "exactly the target; stamp it 750". With the true
+   4.46, that melt is 748.78. Should the message say to round a rich piece down, and a poor one up?
+3. **A swapped weight and fineness are accepted when the weight is under 1**, or above 100 and up to
+   1000, since it then reads as a fineness. `-w 10 -k 18 --step 0.01 -f 999.9 -s 585@0.9 --stamp`,
+   meant as 0.9 of 585, asks for 8.34 of 900 scrap and no fine gold. The table does show 585.00 on
+   hand, so this is likely to be noticed. Is that enough?
