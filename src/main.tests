@@ -430,11 +430,13 @@ test "a much richer melt still gets its target's mark" with scenarios {
   })
 }
 
+const too_low_for_585 = "too low for the 585 mark (ask for --karat 585)"
+
 test "a target that's just under its mark gets it only if the melt reaches it" with scenarios {
   with_tool(() => {
     expect_stamped(
       "-w 10 -k 14 --step 0.01 -f 999.9",
-      "14.014k (583.941 fine), which is 0.014k over the target; no standard mark",
+      "14.014k (583.941 fine), which is 0.014k over the target; {too_low_for_585}",
     )
     expect_stamped(
       "-w 10 -k 14 --step 0.1 -f 999.9",
@@ -448,8 +450,47 @@ test "a target that's just under its mark gets it only if the melt reaches it" w
     )
     expect_stamped(
       "-k 14 --step 1 -f 999.9 --piece 1@585 --piece 1@14.039999k",
-      "14.039k (584.999 fine), which is 0.039k over the target; no standard mark",
+      "14.039k (584.999 fine), which is 0.039k over the target; {too_low_for_585}",
     )
+  })
+}
+
+test "a melt that misses its mark is told which mark, and how to get it" with scenarios {
+  with_tool(() => {
+    expect_stamped(
+      "-w 10 -k 14 --step 0.01 -f 999.9 -s 20@585",
+      "14.011k (583.83 fine), which is 0.011k over the target; {too_low_for_585}",
+    )
+    expect_stamped(
+      "-w 10 -k 10k --step 0.01 -f 999.9",
+      "10.006k (416.958 fine), which is 0.006k over the target; "
+        + "too low for the 417 mark (ask for --karat 417)",
+    )
+    expect_stamped(
+      "-w 6 -k 14 --step 0.01 -f 999.9 --piece 5@18k",
+      "14.018k (584.112 fine), which is 0.018k over the target; {too_low_for_585}",
+    )
+
+    // The first of these melts is exactly at its mark, and the second has none to miss.
+    expect_stamped(
+      "-w 1 -k 14 --step 0.01 -f 999.9 -s 20@585",
+      "14.04k (585 fine), which is 0.04k over the target; stamp it 585",
+    )
+    expect_stamped(
+      "-w 10 -k 15 --step 0.01 -f 999.9",
+      "15.022k (625.937 fine), which is 0.022k over the target; no standard mark",
+    )
+  })
+}
+
+test "a missed mark is named even if asking for it would be refused" with scenarios {
+  with_tool(() => {
+    expect_stamped(
+      "-w 10 -k 998 --step 0.01 -f 998.5",
+      "23.964k (998.5 fine), which is 0.012k over the target; "
+        + "too low for the 999 mark (ask for --karat 999)",
+    )
+    expect run_command("-w 10 -k 999 --step 0.01 -f 998.5").exit_code == 1
   })
 }
 
