@@ -162,8 +162,9 @@ pub fn Order.stamped(self, plain: CommandResult) -> CommandResult {
 
 fn Order.mark(self, mix: [Metal]) -> Text {
   for mark in [333, 375, 417, 585, 750, 875, 916, 999] {
-    is_near = (mark - 5) * 24_000 <= @karat <= (mark + 5) * 24_000
-    if is_near and gold_in(mix) >= i128(weight_of(mix)) * mark * 24_000 { return "stamp it {mark}" }
+    if not ((mark - 5) * 24_000 <= @karat <= (mark + 5) * 24_000) { continue }
+    if gold_in(mix) >= i128(weight_of(mix)) * mark * 24_000 { return "stamp it {mark}" }
+    return "too low for the {mark} mark (ask for --karat {mark})"
   }
 
   "no standard mark"
