@@ -1,12 +1,7 @@
 # Notes
 
 ## Open questions
-**What should `--stamp` say for a melt that's below its target's mark?** 14k is 583.3 fine, which is
-within 5 of 585, so the ticket would have "stamp it 585" on a melt of 583.4. That overstates the
-purity, against rule 8, and rule 11 forbids making the melt richer. So such a melt gets "no standard
-mark". This hits most melts of 14k and 10k, and any other target that's just under a mark. Asking
-for `--karat 585` or `--karat 417` always gets the mark. If you'd rather have other words there, or
-your law allows a tolerance below the mark, say so.
+None.
 
 ## Rules that must always hold
 1. However I write my target, the whole melt, pieces included, is never below it, even slightly.
@@ -28,6 +23,8 @@ your law allows a tolerance below the mark, say so.
 10. Every piece that I give goes into the melt, whole and once.
 11. Asking for the mark never changes an amount in my recipe, or whether I get one.
 12. Two ways of writing the same target get the same mark.
+13. I'm told "no standard mark" only when my target has none. I'm told that the melt is too low for
+    a mark only when that's my target's mark, and the melt is below it.
 
 ## Other rules
 - Master alloy is gold-free, and its fineness isn't asked for.

@@ -61,9 +61,10 @@ Add `--stamp` to end the Purity line with the fineness mark to stamp on the work
 - **The standard marks** are 333, 375, 417, 585, 750, 875, 916 and 999. You get the one that's within
   5 parts per thousand of your target, and exactly 5 counts, however much richer the melt is. If
   there's none, as for 15k, the line ends with `; no standard mark`.
-- **A melt that's below its mark** also gets `; no standard mark`, since the stamp would overstate
-  it. That's so for most melts of 14k (583.3) and 10k (416.7). To be sure of those marks, ask for
-  `--karat 585` or `--karat 417`.
+- **A melt that's below its mark,** even slightly, mustn't be stamped. Its line ends with the mark
+  that it missed, as in `; too low for the 585 mark (ask for --karat 585)`. That's so for most melts
+  of 14k (583.3) and 10k (416.7). Asking for that karat gets you the mark, or a refusal if your
+  metal can't reach it.
 - **Any excess** of weight or purity is shown under the recipe. A shown purity is rounded down.
 
 It exits with 1 if the target can't be reached, 2 for a wrong option, and 3 if the recipe couldn't
@@ -100,11 +101,12 @@ Each line says "exactly the target" only when that's so. No figure in parts per 
 high. You're told why the melt is heavier just when it's a step or more over your weight, and the
 reason is the right one: to hold the pieces, or to bring them up or down to your karat.
 
-**The mark.** With `--stamp`, you're told to stamp a mark just when it's a standard one within 5
-parts per thousand of your target, however you wrote that, and the whole melt is at or above the
-mark. Otherwise you're told that there's none. Those words go at the end of the Purity line, and the
-rest of the recipe is the same as without them. Asking for the mark doesn't change the job that's
-planned, or whether your numbers are accepted.
+**The mark.** Your target's mark is the standard one within 5 parts per thousand of it, however you
+wrote it. With `--stamp`, you're told to stamp that mark just when the whole melt is at or above it,
+and that the melt is too low for it just when it's below. You're told that there's no standard mark
+just when your target has none. Those words go at the end of the Purity line, and the rest of the
+recipe is the same as without them. Asking for the mark doesn't change the job that's planned, or
+whether your numbers are accepted.
 
 **A refusal:**
 - A target is refused only if no weighable mix of your weight or more, with every piece in it,

@@ -15,16 +15,17 @@ pub spec fn is_mark_of(target: Int, mark: Int) -> Bool {
     and (mark - 5) * 24_000 <= target <= (mark + 5) * 24_000
 }
 
-// The standard mark that's near the target, if the melt is fine enough to carry it. A target may be
-// a little under its mark, as 14k is under 585, so reaching the target isn't enough.
-pub fn mark_for(target: Fineness, melt: Fineness) -> Mark? {
-  claim every wanted: Mark {
-    (result == wanted) == (is_mark_of(target, wanted) and melt >= wanted * 24_000)
-  }
+// The standard mark that's near the target, if there is one.
+pub fn mark_for(target: Fineness) -> Mark? {
+  claim every wanted: Mark { (result == wanted) == is_mark_of(target, wanted) }
 
-  mark = try standard_marks.first_where(each => {
-    (each * one_per_thousand - target).abs() <= max_distance
-  })
+  standard_marks.first_where(mark => (mark * one_per_thousand - target).abs() <= max_distance)
+}
 
-  if melt >= mark * one_per_thousand { mark } else { none }
+// A target may be a little under its mark, as 14k is under 585, so a melt that reaches the target
+// may still be too low to stamp.
+pub fn can_carry(melt: Fineness, mark: Mark) -> Bool {
+  claim result == (melt >= mark * 24_000)
+
+  melt >= mark * one_per_thousand
 }

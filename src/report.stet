@@ -346,8 +346,9 @@ fn mark_note(job: Job, mix: Mix) -> Text {
   // ever said to be missed, or not to exist, unless that's so.
   claim is_true_of_mark(job, mix, result)
 
-  mark = marks.mark_for(job.target, fineness_of(job, mix)) else return "; no standard mark"
-  "; stamp it {mark}"
+  mark = marks.mark_for(job.target) else return "; no standard mark"
+  if marks.can_carry(fineness_of(job, mix), mark) { return "; stamp it {mark}" }
+  "; too low for the {mark} mark (ask for --karat {mark})"
 }
 
 fn purity_text(job: Job, mix: Mix) -> Text {
