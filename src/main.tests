@@ -371,6 +371,33 @@ test "a wrong piece is a wrong option" with scenarios {
   })
 }
 
+test "a piece that's between two steps is told which way to round" with scenarios {
+  stderr = "melt: --piece 4.46@22k: expected a weight that's a whole number of scale steps "
+    + "(see --step), but got \"4.46\". To keep your karat, round the piece down if it's at or "
+    + "above that karat, and up if it's below.\n"
+  with_tool(() => {
+    expect run_command("-k 18 --step 0.1 -f 999.9 --piece 4.46@22k{each("", " --stamp")}")
+      == CommandResult { exit_code: 2, stderr }
+  })
+}
+
+test "no other wrong weight or piece is told to round" with scenarios {
+  (arguments, given) = each(
+    ("-w 0.05", "0.05"),
+    ("--piece 0@22k", "0"),
+    ("--piece 4.4600001@22k", "4.4600001"),
+    ("--piece 4.46", "4.46"),
+    ("--piece 4.4@22", "22"),
+    ("--piece 4.4@25k", "25k"),
+    ("-w 10 -s 4.4600001@22k", "4.4600001"),
+  )
+
+  with_tool(() => {
+    run = run_command("-k 18 --step 0.1 -f 999.9 {arguments}")
+    expect run.exit_code == 2 and run.stderr.ends_with(", but got \"{given}\"\n")
+  })
+}
+
 test "--stamp ends the Purity line with the mark" with scenarios {
   stdout = """
     Ingredient       Karat  Fineness  On hand  Weigh out
