@@ -170,6 +170,35 @@ fn Order.mark(self, mix: [Metal]) -> Text {
   "no standard mark"
 }
 
+// Retypes each piece in whole steps, as the wrong option's message says to. Where it doesn't say,
+// the nearest step is taken.
+pub fn Order.rounded_as_told(self, wrong: CommandResult) -> Order {
+  expect wrong.exit_code == 2 and wrong.stdout == ""
+  pieces = @pieces.map(piece => {
+    side = if piece.fineness >= @karat { "at or above that karat" } else { "below" }
+    weight = if wrong.stderr.contains("down if it's {side}") {
+      @weighable(piece)
+    } else if wrong.stderr.contains("up if it's {side}") {
+      piece.weight.round_up(@step)
+    } else {
+      @weighable(Metal { ..piece, weight: piece.weight + @step / 2 })
+    }
+
+    Metal { ..piece, weight }
+  })
+
+  // A piece that's rounded down to nothing isn't typed.
+  Order { ..self, pieces: pieces.filter(piece => piece.weight > 0) }
+}
+
+// The recipe still reaches the karat when the pieces go in at the weights that they really have.
+pub fn Order.check_real_melt(self, run: CommandResult, real_pieces: List<Metal>) {
+  @check(run)
+  if run.exit_code != 0 { return }
+  (mix, _) = @read_recipe(run)
+  expect @reaches_karat(real_pieces + mix[@pieces.size..])
+}
+
 fn Order.starting_weight(self) -> i128 {
   thinned = gold_in(@pieces) / (i128(@karat) * @step) * @step
   max(max(thinned, @weight.round_up(@step)), weight_of(@pieces))

@@ -748,6 +748,32 @@ test "the printed answer keeps the rules, for targets near a mark" (seed: u64, s
   check_answer(order, spelling)
 }
 
+test "pieces that are rounded as the message says keep the real melt at its karat" (
+  seed: u64,
+  spelling: Spelling,
+) with scenarios {
+  var rng = random.new(seed)
+  step = draw(edit rng, 2, 1_000_000)
+  var real = Order {
+    weight: draw(edit rng, step, 100 * step),
+    karat: draw_fineness(edit rng, 1),
+    step,
+    fine_gold: 23_997_600,
+    scrap: [Metal { weight: draw(edit rng, 0, 50 * step), fineness: draw_fineness(edit rng, 0) }],
+  }
+
+  for _ in 0..rng.between(1, 4) {
+    weight = rng.below(30) * step + rng.between(1, step - 1)
+    fineness = if rng.chance(0.2) { real.karat } else { draw_fineness(edit rng, 0) }
+    real.pieces.push(Metal { weight, fineness })
+  }
+
+  with_tool(() => {
+    typed = real.rounded_as_told(run_command(real.arguments(spelling)))
+    typed.check_real_melt(run_command(typed.arguments(spelling)), real.pieces)
+  })
+}
+
 test "the help says how to write a piece, a fineness and a target" with scenarios {
   with_tool(() => {
     help = run_command("--help").stdout
