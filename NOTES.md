@@ -1,7 +1,12 @@
 # Notes
 
 ## Open questions
-None.
+**Should the advice on rounding a piece cover the mark too?** It keeps the karat, as it says. But a
+piece that's at or above the karat and below its mark is rounded down, so the real melt can be just
+under a mark that the typed one reaches. A 14k piece of 3.26, typed as
+`-w 4.9 -k 14 --step 0.1 -f 999.9 --piece 3.2@14k --stamp`, gets "stamp it 585" on a melt that's
+really 584.99. The program can't tell that a piece was rounded, so the message is as you worded it,
+and README.md says to ask for `--karat 585` there.
 
 ## Rules that must always hold
 1. However I write my target, the whole melt, pieces included, is never below it, even slightly.
@@ -32,6 +37,7 @@ None.
 - A lot of scrap can be cut to any weight. What's left of it below a whole step is never used.
 - A recipe lists every lot, used or not, from the richest. Lots of equal fineness are drawn on one
   after the other, and the user doesn't choose which goes first.
+- Only the message for a piece that's between two steps says which way to round.
 - When the pieces need only thinning, scrap of 0k goes in before master alloy, by rule 7.
 - The trillion is for the melt in whole steps, so it also refuses a job with pieces whose weight is
   rounded up past it.

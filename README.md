@@ -58,6 +58,12 @@ Add `--stamp` to end the Purity line with the fineness mark to stamp on the work
   karat. If no mix of that weight reaches the karat, you get the lightest heavier one that does,
   which may be far more than you asked for. The rest is chosen as above, aiming at the purity that
   brings the whole melt to your karat. A melt with pieces is refused if it'd weigh over a trillion.
+- **A piece that's between two steps** is a wrong option, and the nearest step isn't always safe. To
+  keep your karat, round the piece down if it's at or above that karat, and up if it's below. So for
+  18k on a scale of 0.1, type 4.46 of 22k as `4.4@22k`. If it rounds down to 0, melt it without
+  typing it. Rounding a piece up leaves the real melt that much lighter than shown. The advice keeps
+  your karat, and not a mark that's above it, so to stamp a melt with a rounded piece, ask for the
+  mark itself, as in `--karat 585`.
 - **The standard marks** are 333, 375, 417, 585, 750, 875, 916 and 999. You get the one that's within
   5 parts per thousand of your target, and exactly 5 counts, however much richer the melt is. If
   there's none, as for 15k, the line ends with `; no standard mark`.
@@ -132,6 +138,7 @@ The proofs take Stet's reading of a decimal number as right.
 ## What's only tested
 - Splitting the command line: that each value reaches the option that you gave it to, that valid
   options are accepted, that `--stamp` can't be given twice, and the message for a wrong option.
+- That the real melt keeps your karat when you round its pieces as the message says.
 - Printing the table: that every row is printed once and in order, with its cells unchanged, lined
   up and under the right headings.
 - That lots are listed from the richest, and how many places a number is shown to.
@@ -144,5 +151,5 @@ The proofs take Stet's reading of a decimal number as right.
 
 Six tests run the command on generated jobs, to any decimal place, in every spelling of a fineness
 and a target, and with and without `--stamp`. Three of them have pieces. They check every word and
-figure of the answer from what was typed and printed alone. Two more compare small jobs with a
-search of every mix.
+figure of the answer from what was typed and printed alone. Another rounds pieces as it's told to,
+and checks the melt at their true weights. Two more compare small jobs with a search of every mix.

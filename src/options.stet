@@ -42,7 +42,10 @@ pub table Expected | description: Str {
 pub data Invalid { option: Text, given: Text, expected: Expected }
 
 pub fn Invalid.message(self) -> Text {
-  "{@option}: expected {@expected.description}, but got \"{@given}\""
+  problem = "{@option}: expected {@expected.description}, but got \"{@given}\""
+  if @expected is not :whole_steps { return problem }
+  "{problem}. To keep your karat, round the piece down if it's at or above that karat, and up if "
+    + "it's below."
 }
 
 spec fn means_asked_weight(given: Text?, asked: PositiveWeight?) -> Bool {
