@@ -783,6 +783,34 @@ test "the help says how to write a piece, a fineness and a target" with scenario
   })
 }
 
+test "the help says to type the mark that's on the metal" with scenarios {
+  with_tool(() => {
+    expect run_command("--help").stdout
+      .contains("Type the mark that's on the metal, as it's written there")
+  })
+}
+
+test "scrap that's typed as 916 isn't counted as 22k, which is richer" with scenarios {
+  job = "-w 11 -k 18 --step 0.01 -f 999.9 --stamp"
+  with_tool(() => {
+    expect run_command("{job} -s 20@916") == CommandResult {
+      stdout: """
+        Ingredient       Karat  Fineness  On hand  Weigh out
+        Scrap          21.984k       916    20.00       9.01
+        Fine gold     23.9976k     999.9                0.00
+        Master alloy        0k         0                1.99
+
+        Weight: 11.00, exactly the target
+        Purity: 18.006k (750.287 fine), which is 0.006k over the target; stamp it 750
+
+        """,
+    }
+
+    expect run_command("{job} -s 20@22k").stdout
+      .contains("Scrap              22k   916.666    20.00       9.00\n")
+  })
+}
+
 test "a reader that goes away ends the tool with 141" with scenarios {
   with_tool(() => {
     process = start_command(ten_of_18k)
