@@ -51,6 +51,11 @@ Add `--stamp` to end the Purity line with the fineness mark to stamp on the work
   to 24. So `18`, `18k`, `750`, `75%` and `0.750` all get the same answer, and three quarters of a
   karat is `0.75k`. It has to be above 0, and a bare 1 needs a unit here too.
 - **A karat** is exactly 1/24, so 14 is just under the 585 hallmark. For 585, ask for `--karat 585`.
+- **Type the mark that's on the metal,** as it's written there. A melt of 22k is stamped 916, but
+  22k is 916.67, so scrap that's marked 916 is overrated if you type it as `22k`. For example,
+  `-w 11 -k 18 --step 0.01 -f 999.9 -s 20@22k --stamp` says to stamp 750, but with 916 scrap that
+  melt is 749.45. With `20@916` it's safe. Metal that's marked 14k is likewise poorer than 585, so
+  type it as `14k`.
 - **Scrap comes first.** Rich and poor lots are blended, starting with those nearest the target. Fine
   gold and master alloy go in only where the scrap is too poor, too rich or too little.
 - **A piece** has to weigh a whole number of steps, above zero. The melt starts from the largest of
@@ -137,7 +142,8 @@ The proofs take Stet's reading of a decimal number as right.
 
 ## What's only tested
 - Splitting the command line: that each value reaches the option that you gave it to, that valid
-  options are accepted, that `--stamp` can't be given twice, and the message for a wrong option.
+  options are accepted, that `--stamp` can't be given twice, the message for a wrong option,
+  and the help.
 - That the real melt keeps your karat when you round its pieces as the message says.
 - Printing the table: that every row is printed once and in order, with its cells unchanged, lined
   up and under the right headings.

@@ -7,6 +7,7 @@ import ./recipes { Job, Lot, Piece, Target }
 // Works out how much scrap, fine gold and master alloy to melt for a weight and a karat.
 // Give every weight in the unit that your scale reads.
 // Write a fineness as 14k, 585 (parts per thousand), 58.5% or 0.585.
+// Type the mark that's on the metal, as it's written there: 916 is poorer than 22k, 14k than 585.
 pub data Options {
   weight: Text?,      // how much metal you want (required unless there's a piece)
   karat: Text,        // the lowest purity that will do, such as 18, 18k, 750, 75% or 0.750
