@@ -56,6 +56,9 @@ Add `--stamp` to end the Purity line with the fineness mark to stamp on the work
   `-w 11 -k 18 --step 0.01 -f 999.9 -s 20@22k --stamp` says to stamp 750, but with 916 scrap that
   melt is 749.45. With `20@916` it's safe. Metal that's marked 14k is likewise poorer than 585, so
   type it as `14k`.
+- **The weight comes first** in a lot or a piece, and a swap isn't always caught. `-s 585@0.9` is
+  585 of 900 fine, and 0.9 of 585 is `-s 0.9@585`. The On hand column shows what was understood, so
+  check it before you melt.
 - **Scrap comes first.** Rich and poor lots are blended, starting with those nearest the target. Fine
   gold and master alloy go in only where the scrap is too poor, too rich or too little.
 - **A piece** has to weigh a whole number of steps, above zero. The melt starts from the largest of

@@ -811,6 +811,14 @@ test "scrap that's typed as 916 isn't counted as 22k, which is richer" with scen
   })
 }
 
+test "a lot that may be swapped is read weight first, and shown as it was read" with scenarios {
+  with_tool(() => {
+    run = run_command("{ten_of_18k} -s 585@0.9")
+    expect run.exit_code == 0
+    expect run.stdout.lines()[1] == "Scrap            21.6k       900   585.00       8.34"
+  })
+}
+
 test "a reader that goes away ends the tool with 141" with scenarios {
   with_tool(() => {
     process = start_command(ten_of_18k)
