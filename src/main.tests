@@ -28,6 +28,45 @@ test "prints a recipe" with scenarios {
   })
 }
 
+test "rich and poor lots are blended, starting with those nearest the target" with scenarios {
+  stdout = """
+    Ingredient       Karat  Fineness  On hand  Weigh out
+    Scrap              22k   916.666    50.00       2.53
+    Scrap           14.04k       585     3.00       3.00
+    Scrap              10k   416.666     2.00       2.00
+    Scrap               9k       375    50.00       2.47
+    Fine gold     23.9976k     999.9                0.00
+    Master alloy        0k         0                0.00
+
+    Weight: 10.00, exactly the target
+    Purity: 14.001k (583.375 fine), which is 0.001k over the target
+
+    """
+  with_tool(() => {
+    expect run_command("-w 10 -k 14 --step 0.01 -f 999.9 -s 50@22k -s 2@10k -s 50@9k -s 3@585")
+      == CommandResult { stdout }
+  })
+}
+
+test "a weight between two steps is rounded up, and a lot is drawn on in whole steps"
+    with scenarios {
+  stdout = """
+    Ingredient       Karat  Fineness  On hand  Weigh out
+    Scrap              22k   916.666      0.0        0.0
+    Scrap              14k   583.333     4.25        4.2
+    Fine gold     23.9976k     999.9                 5.1
+    Master alloy        0k         0                 0.7
+
+    Weight: 10.0, which is 0.05 over the target
+    Purity: 18.118k (754.949 fine), which is 0.118k over the target
+
+    """
+  with_tool(() => {
+    expect run_command("-w 9.95 -k 18 --step 0.1 -f 999.9 -s 4.25@14k -s 0@22k")
+      == CommandResult { stdout }
+  })
+}
+
 test "a target that's out of reach exits with 1, and prints no recipe" with scenarios {
   stderr = "melt: can't make 10.00 of 24k: the fine gold is only 23.9976k, and no weighable scrap "
     + "is pure enough. The richest weighable mix of 10.00 or more is 23.997k (999.9 fine).\n"
@@ -40,7 +79,12 @@ test "a refusal blames the scale when there's enough pure scrap" with scenarios 
   reason = "the scrap that's pure enough falls short when it's weighed in whole scale steps"
   with_tool(() => {
     ounce = "-w 31.1035 -k 24 --step 0.01 -f 999.9"
-    expect run_command("{ounce} -s 31.1035@24k").stderr.contains(reason)
+    expect run_command("{ounce} -s 31.1035@24k") == CommandResult {
+      exit_code: 1,
+      stderr: "melt: can't make 31.1035 of 24k: the fine gold is only 23.9976k, and {reason}. "
+        + "The richest weighable mix of 31.1035 or more is 23.999k (999.999 fine).\n",
+    }
+
     expect run_command("{ounce} -s 15.559@24k -s 15.559@24k").stderr.contains(reason)
 
     // Here there's really too little, and poorer scrap doesn't count.
@@ -139,6 +183,26 @@ test "a wrong option exits with 2, and is named" with scenarios {
     expect_invalid("{ten_of_18k} -s -1@9k", "melt: --scrap -1@9k: expected a weight from 0")
     expect_invalid("{ten_of_18k} -s 1@14", "melt: --scrap 1@14: expected a k for karats")
   })
+}
+
+test "of several mistakes, the same one is always reported first" with scenarios {
+  (arguments, message_start) = each(
+    ("--stamp --stamp -w 10 -k 18 --step 0.01", "--fine-gold is needed"),
+    ("--stamp -w 10 -k 25 --step 0.01 -f 999.9 --stamp", "--stamp was given twice"),
+    ("--piece x -s x -f x --step x -k x -w x", "--weight: expected a weight above 0"),
+    ("--piece x -s x -f x --step x -k x -w 1", "--karat: expected"),
+    ("--piece x -s x -f x --step x -k 18 -w 1", "--step: expected"),
+    ("--piece x -s x -f x --step 2 -k 18 -w 1", "--fine-gold: expected"),
+    ("--piece x -s x -f 24k --step 2 -k 18 -w 1", "--scrap: expected"),
+    ("--piece x -s x@x -f 24k --step 2 -k 18 -w 1", "--scrap x@x: expected a weight from 0"),
+    ("--piece x -f 24k --step 2 -k 18 -w 1", "--weight: expected a weight of at least one --step"),
+    (
+      "-k 18 --step 0.1 -f 999.9 --piece 4.46@22",
+      "--piece 4.46@22: expected a weight that's a whole number of scale steps",
+    ),
+  )
+
+  with_tool(() => expect_invalid(arguments, "melt: {message_start}"))
 }
 
 test "a wrong target is told the forms" with scenarios {
@@ -256,6 +320,26 @@ test "a melt may be heavier to bring rich pieces down" with scenarios {
   })
 }
 
+test "scrap of 0k thins rich pieces before master alloy does" with scenarios {
+  stdout = """
+    Ingredient       Karat  Fineness  On hand  Weigh out
+    Piece              22k   916.666    10.00      10.00
+    Scrap               9k       375     5.00       0.00
+    Scrap               0k         0     1.00       1.00
+    Fine gold     23.9976k     999.9                0.00
+    Master alloy        0k         0                1.22
+
+    Weight: 12.22, which is 2.22 over the target
+    Purity: 18.003k (750.136 fine), which is 0.003k over the target
+    The melt is heavier than you asked for, to bring the pieces down to 18k.
+
+    """
+  with_tool(() => {
+    expect run_command("-w 10 -k 18 --step 0.01 -f 999.9 --piece 10@22k -s 5@9k -s 1@0k")
+      == CommandResult { stdout }
+  })
+}
+
 test "a melt may be heavier to bring poor pieces up" with scenarios {
   stdout = """
     Ingredient       Karat  Fineness  On hand  Weigh out
@@ -336,6 +420,15 @@ test "a refusal with pieces mentions them, and says why" with scenarios {
       "-w 10 -k 24 --step 0.01 -f 999.9 --piece 5@24k -s 4.999@24k",
       "10.00 of 24k: the fine gold is only 23.9976k, and the pieces and the weighable scrap that's "
         + "pure enough don't come to that weight.",
+    ),
+    (
+      "-w 10 -k 24 --step 0.01 -f 999.9 --piece 6@24k -s 3.99@24k",
+      "10.00 of 24k: the fine gold is only 23.9976k, and the pieces and the weighable scrap that's "
+        + "pure enough don't come to that weight.",
+    ),
+    (
+      "-k 12 --step 1 -f 999.9 --piece 500000000001@24k",
+      "12k: with the pieces in it, the melt would weigh over a trillion.",
     ),
     (
       "-k 9 --step 1 -f 999.9 --piece 400000000000@24k",
