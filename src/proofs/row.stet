@@ -1,3 +1,4 @@
+// Why the search of the row finds the best mix, and why no mix would do when it finds none.
 part of recipes
 
 spec fn steps_of(job: Job, lots: [Lot]) -> Int {

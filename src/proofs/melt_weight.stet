@@ -1,4 +1,4 @@
-// Why the melt's weight is right. These use the bound in proofs/recipes: for any `level` from the
+// Why the melt's weight is right. These use the bound in proofs/row: for any `level` from the
 // fine gold's up, a mix has at most that much gold in each step, plus what the scrap has above it.
 part of recipes
 
