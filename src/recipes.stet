@@ -33,10 +33,10 @@ pub data Portion { lot: Lot, steps: Steps }
 pub data Mix { master_alloy: Steps, scrap: List<Portion>, fine_gold: Steps }
 
 pub type Refusal =
-  | too_poor(richest: Mix)  // There are no pieces, and even the richest mix is below the target.
-  | pieces_too_poor         // Nothing brings the pieces up to the target, at any weight.
-  | too_little              // The pieces and the scrap that's pure enough don't make the weight.
-  | too_heavy               // With the pieces in it, the melt would weigh over a trillion.
+  | too_poor_without_pieces(richest: Mix)  // Even the richest mix is below the target.
+  | pieces_too_poor                        // No melt brings the pieces up to the target.
+  | too_little                             // The pieces and pure enough scrap are too light.
+  | too_heavy                              // With the pieces, the melt would be over a trillion.
 
 // The steps that can be weighed out of a lot. What's left below a step stays on the bench.
 fn Job.steps_in(self, lot: Lot) -> Steps { lot.weight.units / @step.units }
@@ -180,7 +180,11 @@ pub fn plan(job: Job) -> Mix {
   richest = job.mix_at(lots, size, richest_end)
   if job.gold_added_by(richest) < needed {
     proof nothing_beats_the_richest(job, lots, size, richest_end)
-    fail if job.pieces.is_empty() { Refusal.too_poor(richest) } else { Refusal.too_little }
+    fail if job.pieces.is_empty() {
+      Refusal.too_poor_without_pieces(richest)
+    } else {
+      Refusal.too_little
+    }
   }
 
   end = job.first_end(lots, size, needed)

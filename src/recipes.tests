@@ -51,8 +51,8 @@ test "a weight between two steps is rounded up" {
 
 test "scrap that's purer than the fine gold can reach a karat that the fine gold can't" {
   expect amounts(job_for(24, [lot(10, "24k"), lot(5, "22k")])) == [0, 0, 1000, 0]
-  expect plan(job_for(24, [lot(9.99, "24k")])) fails :too_poor(_)
-  expect plan(job_for(24)) fails :too_poor(_)
+  expect plan(job_for(24, [lot(9.99, "24k")])) fails :too_poor_without_pieces(_)
+  expect plan(job_for(24)) fails :too_poor_without_pieces(_)
 }
 
 test "the largest weights on the finest scale" {
@@ -195,7 +195,7 @@ test "agrees with a search of every mix" (
   }
 
   least = least_fine_gold(weight, karat, step, fine_karat, lots) else {
-    expect plan(job) fails :too_poor(_)
+    expect plan(job) fails :too_poor_without_pieces(_)
     return
   }
 

@@ -79,7 +79,7 @@ pub fn refusal(job: Job, why: Refusal) -> Text {
 
   fine_gold = karat_text(job.fine_gold)
   reason = match why {
-    :too_poor(richest) => {
+    :too_poor_without_pieces(richest) => {
       weight = job.weight else panic("a job with no pieces has a weight")
       "the fine gold is only {fine_gold}, and {scrap_reason(job, weight)}. "
         + richest_sentence(job, weight, richest)

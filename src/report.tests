@@ -75,7 +75,7 @@ test "the karat that's shown is on the same side of the target as the mix" (
 ) {
   job = if each(true, false) { drawn } else { Job { ..drawn, weight, pieces: [] } }
   mix = recipes.plan(job) catch e {
-    if e is :too_poor(richest) { expect shown_fineness(job, richest) < job.target }
+    if e is :too_poor_without_pieces(richest) { expect shown_fineness(job, richest) < job.target }
     return
   }
 

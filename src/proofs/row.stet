@@ -293,7 +293,7 @@ proof fn nothing_beats_the_richest(job: Job, lots: [Lot], size: Steps, end: Int)
 
 proof fn more_fine_gold_is_needed(job: Job, lots: [Lot], size: Steps, end: Int) {
   require is_size_of_the_weight(job, size)
-  require is_permutation(lots, job.scrap), is_poorest_first(lots)
+  require is_the_scrap(job, lots)
   require end < steps_of(job, lots) + max(size - purer_steps(job, lots), 0)
   require gold_at(job, lots, size, end) < needed_gold(job, size)
   claim every other: Mix {
@@ -414,7 +414,7 @@ proof fn next_step_is_rich(job: Job, lots: [Lot], size: Steps, end: Int) {
 }
 
 proof fn more_scrap_has_more_gold(job: Job, lots: [Lot], size: Steps, end: Int, other: Mix) {
-  require is_permutation(lots, job.scrap), is_poorest_first(lots), 0 <= end < size
+  require is_the_scrap(job, lots), 0 <= end < size
   require is_enough(job, lots, size, end)
   require is_on_hand(job, other), scrap_steps(other) > min(end, steps_of(job, lots))
   claim added_gold(job, other) > gold_at(job, lots, size, end)
@@ -430,7 +430,7 @@ proof fn more_scrap_has_more_gold(job: Job, lots: [Lot], size: Steps, end: Int, 
 }
 
 proof fn scrap_comes_first(job: Job, lots: [Lot], size: Steps, end: Int, portions: [Portion]) {
-  require is_permutation(lots, job.scrap), is_poorest_first(lots), 0 <= end < size
+  require is_the_scrap(job, lots), 0 <= end < size
   require is_enough(job, lots, size, end)
   require takes_all_before(job, lots, end, portions)
   claim every portion in portions {

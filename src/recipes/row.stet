@@ -82,22 +82,22 @@ fn Job.first_end(self, lots: [Lot], size: Steps, needed: i128) -> i128 {
   }
 
   // The stretch that ends at 0 is all master alloy, so it has no gold.
-  var too_poor: i128 = 0, rich_enough = @richest_end(lots, size)
-  while rich_enough - too_poor > 1 {
-    invariant 0 <= too_poor < rich_enough <= @richest_end(lots, size)
+  var short_end: i128 = 0, enough_end = @richest_end(lots, size)
+  while enough_end - short_end > 1 {
+    invariant 0 <= short_end < enough_end <= @richest_end(lots, size)
 
     // The search ends on two neighboring stretches, of which only the second has enough gold.
-    invariant gold_at(self, lots, size, too_poor) < needed
-    invariant gold_at(self, lots, size, rich_enough) >= needed
+    invariant gold_at(self, lots, size, short_end) < needed
+    invariant gold_at(self, lots, size, enough_end) >= needed
 
-    middle = too_poor + (rich_enough - too_poor) / 2
+    middle = short_end + (enough_end - short_end) / 2
     is_enough = @gold_added_by(@mix_at(lots, size, middle)) >= needed
-    if is_enough { rich_enough = middle } else { too_poor = middle }
+    if is_enough { enough_end = middle } else { short_end = middle }
   }
 
-  proof sliding_adds_one_step(self, lots, size, too_poor)
-  proof more_fine_gold_is_needed(self, lots, size, too_poor)
-  rich_enough
+  proof sliding_adds_one_step(self, lots, size, short_end)
+  proof more_fine_gold_is_needed(self, lots, size, short_end)
+  enough_end
 }
 
 fn Job.gold_free_steps(self, lots: [Lot]) -> i128 {

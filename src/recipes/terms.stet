@@ -91,7 +91,7 @@ pub spec fn pure_weight(job: Job, lots: [Lot]) -> Int {
 pub spec fn is_true_reason(job: Job, why: Refusal) -> Bool {
   match why {
     // The mix that's named could be made, and none that's heavy enough is richer.
-    :too_poor(richest) => job.pieces.is_empty()
+    :too_poor_without_pieces(richest) => job.pieces.is_empty()
       and is_on_hand(job, richest)
       and is_the_weight(job, richest)
       and not is_pure_enough(job, richest)
