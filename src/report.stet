@@ -2,8 +2,8 @@
 import unicode
 import ./marks { is_mark_of }
 import ./measures {
-  Fineness, Millionths, PositiveWeight, is_per_thousand_of, karat_text, karats_in, millionths_in,
-  per_thousand_text, weight_text,
+  Fineness, Millionths, is_per_thousand_of, karat_text, karats_in, millionths_in, per_thousand_text,
+  weight_text,
 }
 import ./recipes {
   Job, Mix, Piece, Portion, Refusal, Steps, is_on_hand, is_pure_enough, is_richest_from,

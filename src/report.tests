@@ -1,3 +1,4 @@
+import ./measures { PositiveWeight }
 import ./recipes { Lot }
 
 const ten_of_18k = Job {

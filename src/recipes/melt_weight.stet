@@ -40,10 +40,15 @@ fn Job.steps_to_add(self, lots: [Lot]) -> Steps {
   Int(melt - pieces)
 }
 
-// The steps that were asked for. A weight that falls between two steps is rounded up.
-fn Job.asked_steps(self) -> Steps {
-  if @weight is some(weight) { weight.units.ceil_div(@step.units) } else { 0 }
+// The lightest melt that's heavy enough. If no weight was asked for, any is.
+pub fn Job.lightest_weight(self) -> Weight {
+  claim result.units == least_weight(self)
+
+  @weight else 0
 }
+
+// The steps that were asked for. A weight that falls between two steps is rounded up.
+fn Job.asked_steps(self) -> Steps { @lightest_weight().units.ceil_div(@step.units) }
 
 // The fewest steps that bring the pieces up to the target, if any do. It takes the richest metal
 // first, and each step makes up for as much as it's above the target. `lots` is poorest first.

@@ -13,11 +13,8 @@ pub fn refusal(job: Job, why: Refusal) -> Text {
 
   fine_gold = karat_text(job.fine_gold)
   reason = match why {
-    :too_poor_without_pieces(richest) => {
-      weight = job.weight else panic("a job with no pieces has a weight")
-      "the fine gold is only {fine_gold}, and {scrap_reason(job, weight)}. "
-        + richest_sentence(job, weight, richest)
-    }
+    :too_poor_without_pieces(richest) => "the fine gold is only {fine_gold}, and "
+      + "{scrap_reason(job)}. {richest_sentence(job, richest)}"
     :pieces_too_poor => "the pieces together are below that karat, the fine gold ({fine_gold}) "
       + "isn't above it, and there isn't enough weighable scrap above it to bring them up."
     :too_little => "the fine gold is only {fine_gold}, and the pieces and the weighable scrap "
@@ -39,23 +36,22 @@ spec fn is_true_of_scrap(job: Job, words: Str) -> Bool {
   }
 }
 
-fn scrap_reason(job: Job, asked: PositiveWeight) -> Text {
-  proved require job.weight == asked
+fn scrap_reason(job: Job) -> Text {
   proved require pure_steps(job, job.scrap) * job.step.units < least_weight(job)
   claim is_true_of_scrap(job, result)
 
   pure_lots = job.scrap.filter(lot => lot.fineness >= job.target)
   if pure_lots.all(lot => lot.weight < job.step) {
     "no weighable scrap is pure enough"
-  } else if pure_lots.sum(lot => i128(lot.weight.units)) < asked.units {
+  } else if pure_lots.sum(lot => i128(lot.weight.units)) < job.lightest_weight().units {
     "too little of the scrap is pure enough"
   } else {
     "the scrap that's pure enough falls short when it's weighed in whole scale steps"
   }
 }
 
-fn richest_sentence(job: Job, asked: PositiveWeight, richest: Mix) -> Text {
-  proved require job.weight == asked
+fn richest_sentence(job: Job, richest: Mix) -> Text {
+  proved require job.weight is not none
   proved require is_the_weight(job, richest), is_richest_from(job, richest, least_weight(job))
 
   // A lighter mix may be richer, so the sentence has to name a weight from which it's true.
@@ -66,6 +62,6 @@ fn richest_sentence(job: Job, asked: PositiveWeight, richest: Mix) -> Text {
       and is_richest_from(job, richest, weight)
   }
 
-  wanted = weight_text(asked, job.step)
+  wanted = weight_text(job.lightest_weight(), job.step)
   "The richest weighable mix of {wanted} or more is {purity_text(job, richest)}."
 }
