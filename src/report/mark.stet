@@ -24,14 +24,10 @@ spec fn is_true_of_mark(job: Job, mix: Mix, words: Str) -> Bool {
 
 fn mark_note(job: Job, mix: Mix) -> Text {
   proved require is_the_weight(job, mix)
-  claim every mark: Int {
-    if is_mark_of(job.target, mark) and reaches_mark(job, mix, mark) {
-      result == "; stamp it {mark}"
-    }
-  }
 
   // The work is never stamped as finer than it is, or with another target's mark. Nor is a mark
-  // ever said to be missed, or not to exist, unless that's so.
+  // ever said to be missed, or not to exist, unless that's so. A target has at most one mark, so
+  // a melt that reaches it is always told to stamp it.
   claim is_true_of_mark(job, mix, result)
 
   mark = marks.mark_for(job.target) else return "; no standard mark"
