@@ -6,7 +6,7 @@ import ./measures {
   weight_text,
 }
 import ./recipes {
-  Job, Mix, Piece, Portion, Refusal, Steps, is_on_hand, is_pure_enough, is_richest_from,
+  Job, Lot, Mix, Piece, Portion, Refusal, Steps, is_on_hand, is_pure_enough, is_richest_from,
   is_the_weight, is_true_reason, least_weight, piece_gold, piece_steps, pure_steps, pure_weight,
   total_gold, total_steps,
 }

@@ -1,5 +1,4 @@
 import ./measures { PositiveWeight }
-import ./recipes { Lot }
 
 const ten_of_18k = Job {
   weight: 10,

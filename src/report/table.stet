@@ -16,8 +16,8 @@ spec fn shows(job: Job, row: Row, fineness: Int, steps: Int) -> Bool {
     and amount_in(row) == steps * job.step.units
 }
 
-spec fn shows_scrap(job: Job, row: Row, portion: Portion) -> Bool {
-  row.name == "Scrap"
+spec fn shows_portion(job: Job, row: Row, name: Str, portion: Portion) -> Bool {
+  row.name == name
     and shows(job, row, portion.lot.fineness, portion.steps)
     and millionths_in(row.on_hand.bytes) == portion.lot.weight.units
 }
@@ -48,7 +48,10 @@ fn rows(job: Job, mix: Mix) -> List<Row> {
   // The table is the pieces in the order given, and then the mix, with its scrap in reverse.
   claim result.size == last_lot + 3
   claim every i in 0..pieces { shows_piece(job, result[i], job.pieces[i]) }
-  claim every i in pieces..=last_lot { shows_scrap(job, result[i], mix.scrap[last_lot - i]) }
+  claim every i in pieces..=last_lot {
+    shows_portion(job, result[i], "Scrap", mix.scrap[last_lot - i])
+  }
+
   claim result[last_lot + 1].name == "Fine gold"
     and shows(job, result[last_lot + 1], job.fine_gold, mix.fine_gold)
   claim result[last_lot + 2].name == "Master alloy"
@@ -65,7 +68,11 @@ fn rows(job: Job, mix: Mix) -> List<Row> {
     amount_in(row) <= (millionths_in(row.on_hand.bytes) else -1)
   }
 
-  var listed = piece_rows(job) + scrap_rows(job, mix.scrap)
+  var listed = portion_rows(job, "Piece", pieces_as_portions(job))
+    + portion_rows(job, "Scrap", mix.scrap.reversed())
+  prove gold_in(listed)
+    == (piece_gold(job) + mix.scrap.sum(each => each.steps * each.lot.fineness)) * job.step.units
+
   listed.push(row_for(job, "Fine gold", job.fine_gold, "", mix.fine_gold))
   listed.push(row_for(job, "Master alloy", 0, "", mix.master_alloy))
   prove weight_in(listed) == total_steps(job, mix) * job.step.units
@@ -73,40 +80,32 @@ fn rows(job: Job, mix: Mix) -> List<Row> {
   listed
 }
 
-fn piece_rows(job: Job) -> List<Row> {
-  claim result.size == job.pieces.size
-  claim every i in 0..result.size { shows_piece(job, result[i], job.pieces[i]) }
-  claim weight_in(result) == piece_steps(job) * job.step.units
-  claim gold_in(result) == piece_gold(job) * job.step.units
+// Each piece is listed as a lot that's used up.
+fn pieces_as_portions(job: Job) -> List<Portion> {
+  claim result.sum(each => each.steps) == piece_steps(job)
+  claim result.sum(each => each.steps * each.lot.fineness) == piece_gold(job)
 
-  var listed = List<Row>()
-  for at, piece in job.pieces {
-    invariant weight_in(listed) == job.pieces[..at].sum(each => each.steps) * job.step.units
-    invariant gold_in(listed)
-      == job.pieces[..at].sum(each => each.steps * each.fineness) * job.step.units
-
-    on_hand = weight_text(weight_of(job, piece.steps), job.step)
-    listed.push(row_for(job, "Piece", piece.fineness, on_hand, piece.steps))
-  }
-
-  listed
+  job.pieces.map(piece => Portion {
+    lot: Lot { weight: weight_of(job, piece.steps), fineness: piece.fineness },
+    steps: piece.steps,
+  })
 }
 
-fn scrap_rows(job: Job, scrap: [Portion]) -> List<Row> {
-  claim result.size == scrap.size
-  claim every i in 0..result.size { shows_scrap(job, result[i], scrap[scrap.size - 1 - i]) }
-  claim weight_in(result) == scrap.sum(each => each.steps) * job.step.units
-  claim gold_in(result) == scrap.sum(each => each.steps * each.lot.fineness) * job.step.units
+fn portion_rows(job: Job, name: Str, portions: [Portion]) -> List<Row> {
+  claim result.size == portions.size
+  claim every i in 0..result.size { shows_portion(job, result[i], name, portions[i]) }
+  claim every row in result { amount_in(row) >= 0 and amount_in(row) % job.step.units == 0 }
+  claim weight_in(result) == portions.sum(each => each.steps) * job.step.units
+  claim gold_in(result) == portions.sum(each => each.steps * each.lot.fineness) * job.step.units
 
   var listed = List<Row>()
-  for at, portion in reverse scrap {
-    invariant every i in 0..listed.size { shows_scrap(job, listed[i], scrap[scrap.size - 1 - i]) }
-    invariant weight_in(listed) == scrap[at..].sum(each => each.steps) * job.step.units
+  for at, portion in portions {
+    invariant weight_in(listed) == portions[..at].sum(each => each.steps) * job.step.units
     invariant gold_in(listed)
-      == scrap[at..].sum(each => each.steps * each.lot.fineness) * job.step.units
+      == portions[..at].sum(each => each.steps * each.lot.fineness) * job.step.units
 
     on_hand = weight_text(portion.lot.weight, job.step)
-    listed.push(row_for(job, "Scrap", portion.lot.fineness, on_hand, portion.steps))
+    listed.push(row_for(job, name, portion.lot.fineness, on_hand, portion.steps))
   }
 
   listed
