@@ -28,25 +28,26 @@ pub Options is cli.Cli {
   stamp as "--stamp"
 }
 
-pub table Expected | description: Str {
+// What a wrong value should have been, and any advice that ends the message.
+pub table Expected | description: Str | advice: Str = "" {
   positive_weight  | "a weight above 0, with no unit (up to a trillion, and 6 decimal places)"
   weight           | "a weight from 0, with no unit (up to a trillion, and 6 decimal places)"
   at_least_a_step  | "a weight of at least one --step (are the two swapped?)"
-  whole_steps      | "a weight that's a whole number of scale steps (see --step)"
+  whole_steps      | "a weight that's a whole number of scale steps (see --step)" | rounding_advice
   karat            | "a karat above 0, such as 18, 18k, 750, 75% or 0.750 (up to 24k, in millionths)"
   fineness         | "a fineness such as 14k, 585, 58.5% or 0.585 (up to pure gold, in millionths)"
-  lot              | "a weight and a fineness, as in 4.2@14k"
+  at_sign          | "a weight and a fineness, as in 4.2@14k"
   unit             | "a k for karats or a % for percent"
   karat_unit       | "a k for karats or a % for percent (the forms are 18, 18k, 750, 75% and 0.750)"
 }
 
+const rounding_advice =
+  ". To keep your karat, round the piece down if it's at or above that karat, and up if it's below."
+
 pub data Invalid { option: Text, given: Text, expected: Expected }
 
 pub fn Invalid.message(self) -> Text {
-  problem = "{@option}: expected {@expected.description}, but got \"{@given}\""
-  if @expected is not :whole_steps { return problem }
-  "{problem}. To keep your karat, round the piece down if it's at or above that karat, and up if "
-    + "it's below."
+  "{@option}: expected {@expected.description}, but got \"{@given}\"{@expected.advice}"
 }
 
 spec fn means_asked_weight(given: Text?, asked: PositiveWeight?) -> Bool {
@@ -126,11 +127,16 @@ fn fineness(option: Str, given: Str) -> Fineness {
   fail Invalid { option, given, expected: if lacks_unit { :unit } else { :fineness } }
 }
 
+// Splits the WEIGHT@FINENESS of a lot or a piece.
+fn weight_and_fineness(option: Str, given: Str) -> (Str, Str) {
+  (before, some(after)) = given.cut('@') else fail Invalid { option, given, expected: :at_sign }
+  (before, after)
+}
+
 fn lot(given: Str) -> Lot {
   claim if succeeds { means_lot(given, result) }
 
-  (weight_text, some(fineness_text)) = given.cut('@')
-    else fail Invalid { option: "--scrap", given, expected: :lot }
+  (weight_text, fineness_text) = weight_and_fineness("--scrap", given)
   option = "--scrap {given}"
   weight = measures.read_weight(weight_text)
     else fail Invalid { option, given: weight_text, expected: :weight }
@@ -140,8 +146,7 @@ fn lot(given: Str) -> Lot {
 fn piece(given: Str, step: PositiveWeight) -> Piece {
   claim if succeeds { means_piece(given, step, result) }
 
-  (weight_text, some(fineness_text)) = given.cut('@')
-    else fail Invalid { option: "--piece", given, expected: :lot }
+  (weight_text, fineness_text) = weight_and_fineness("--piece", given)
   option = "--piece {given}"
   weight = positive_weight(option, weight_text)
   if weight.units % step.units != 0 {
