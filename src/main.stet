@@ -62,14 +62,7 @@ fn main() -> u8 {
   claim if result == 1 { recipes.plan failed _ }
   claim if result == 3 { io.with_stdout failed _ }
 
-  given = cli.read<Options>("melt", reject_repeats: true) catch e { return cli.report(e) }
-
-  // `reject_repeats` lets a flag through. An option's value can't be a word that starts with --, so
-  // each of these is the flag.
-  if Env.args().count(argument => argument == "--stamp") > 1 {
-    return cli.report(cli.invalid("melt", "--stamp was given twice"))
-  }
-
+  given = options.read() catch e { return cli.report(e) }
   job = given.job() catch e { return report_error(invalid_option, e.message()) }
   mix = recipes.plan(job) catch e { return report_error(out_of_reach, report.refusal(job, e)) }
 

@@ -1,4 +1,4 @@
-// The command line, and how it becomes a job. Every number's range is checked here.
+// The command line, and how it becomes a job. Every option is checked here.
 import cli
 import decimal
 import ./measures { Fineness, PositiveWeight, means_fineness, means_target, means_weight }
@@ -26,6 +26,19 @@ pub Options is cli.Cli {
   scrap as "-s --scrap WEIGHT@FINENESS",
   piece as "--piece WEIGHT@FINENESS",
   stamp as "--stamp"
+}
+
+// Splits the command line into options. Their values are checked later, by `job`.
+pub fn read() -> Options {
+  given = cli.read<Options>("melt", reject_repeats: true)
+
+  // `reject_repeats` lets a flag through. An option's value can't be a word that starts with --, so
+  // each of these is the flag.
+  if Env.args().count(argument => argument == "--stamp") > 1 {
+    fail cli.invalid("melt", "--stamp was given twice")
+  }
+
+  given
 }
 
 // What a wrong value should have been, and any advice that ends the message.
