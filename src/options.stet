@@ -110,12 +110,9 @@ pub fn Options.job(self) -> Job {
 }
 
 // Asking for the mark changes neither the job nor whether it's accepted.
-pub fn ignores_stamp(given: Options) -> Bool {
-  claim result
-
-  with_stamp: Job? = Options { ..given, stamp: true }.job() catch _ { none }
-  without: Job? = Options { ..given, stamp: false }.job() catch _ { none }
-  with_stamp == without
+pub proof fn stamp_is_ignored(given: Options) {
+  claim (Options { ..given, stamp: true }.job() catch _ { none })
+    == (Options { ..given, stamp: false }.job() catch _ { none })
 }
 
 fn positive_weight(option: Str, given: Str) -> PositiveWeight {
