@@ -113,6 +113,8 @@ pub fn read_target(text: Str) -> Fineness? {
     result == number
   }
 
+  // `read_karat` would refuse a percent sign anyway, but the prover can't tell that from what std
+  // claims of reading a number. The first claim needs this test, to rule out "18%" as 18 karats.
   if not text.ends_with("%") and read_karat(text) is some(karats) and karats > per_karat {
     return karats
   }
