@@ -6,7 +6,7 @@ import server/scenarios { CommandResult }
 pub data Metal { weight: Int, fineness: Int }
 
 pub data Order {
-  weight: Int,  // This is 0 to leave the option out.
+  weight: Int?,  // None leaves the option out.
   karat: Int,
   step: Int,
   fine_gold: Int,
@@ -53,7 +53,7 @@ fn Order.target(self, spelling: Spelling?) -> Text {
 }
 
 pub fn Order.arguments(self, spelling: Spelling, target_spelling: Spelling? = none) -> Text {
-  var arguments = if @weight > 0 { "-w {written(@weight, 6)} " } else { "" }
+  var arguments = if @weight is some(asked) { "-w {written(asked, 6)} " } else { "" }
   arguments += "-k {@target(target_spelling)} --step {written(@step, 6)}"
   arguments += " -f {spelled(@fine_gold, spelling)}"
   for piece in @pieces {
@@ -102,29 +102,30 @@ fn Order.richest_mix(self, melt: Int, most_fine_gold: Int = Int.max_value()) -> 
 }
 
 pub fn Order.check(self, run: CommandResult) {
-  if 0 < @weight < @step {
+  if @weight is some(asked) and asked < @step {
     stderr = "melt: --weight: expected a weight of at least one --step (are the two swapped?), "
-      + "but got \"{written(@weight, 6)}\"\n"
+      + "but got \"{written(asked, 6)}\"\n"
     expect run == CommandResult { exit_code: 2, stderr }
     return
   }
 
   if not @pieces.is_empty() { return @check_with_pieces(run) }
 
-  richest = @richest_mix(@weight.round_up(@step))
+  asked = @weight else panic("an order with no pieces has a weight")
+  richest = @richest_mix(asked.round_up(@step))
   if not @reaches_karat(richest) {
-    expect run == CommandResult { exit_code: 1, stderr: @refusal(richest) }
+    expect run == CommandResult { exit_code: 1, stderr: @refusal(asked, richest) }
     return
   }
 
   (mix, notes) = @read_recipe(run)
-  expect @weight <= weight_of(mix) < @weight + @step
+  expect asked <= weight_of(mix) < asked + @step
   expect notes.is_empty()
 }
 
 fn Order.check_with_pieces(self, run: CommandResult) {
   if @reason_with_pieces() is some(reason) {
-    wanted = if @weight > 0 { "{@on_scale(@weight)} of " } else { "" }
+    wanted = if @weight is some(asked) { "{@on_scale(asked)} of " } else { "" }
     stderr = "melt: can't make {wanted}{karats(@karat)}: {reason}.\n"
     expect run == CommandResult { exit_code: 1, stderr }
     return
@@ -138,7 +139,7 @@ fn Order.check_with_pieces(self, run: CommandResult) {
   // lighter.
   expect melt == @starting_weight() or not @reaches_karat(@richest_mix(melt - @step))
 
-  if @weight == 0 or melt < @weight + @step {
+  if not (@weight is some(asked) and melt >= asked + @step) {
     expect notes.is_empty()
     return
   }
@@ -201,7 +202,8 @@ pub fn Order.check_real_melt(self, run: CommandResult, real_pieces: List<Metal>)
 
 fn Order.starting_weight(self) -> i128 {
   thinned = gold_in(@pieces) / (i128(@karat) * @step) * @step
-  max(max(thinned, @weight.round_up(@step)), weight_of(@pieces))
+  for_pieces = max(thinned, weight_of(@pieces))
+  if @weight is some(asked) { max(for_pieces, asked.round_up(@step)) } else { for_pieces }
 }
 
 fn Order.reason_with_pieces(self) -> Text? {
@@ -225,7 +227,7 @@ fn Order.reason_with_pieces(self) -> Text? {
   }
 
   if @reaches_karat(@richest_mix(Int(best_weight))) { return none }
-  expect @fine_gold < @karat and weight_of(best) < @weight
+  expect @fine_gold < @karat and @weight is some(asked) and weight_of(best) < asked
   "the fine gold is only {karats(@fine_gold)}, and the pieces and the weighable scrap that's pure "
     + "enough don't come to that weight"
 }
@@ -241,14 +243,14 @@ fn Order.read_recipe(self, run: CommandResult) -> (List<Metal>, List<Text>) {
   (mix, lines[table_end + 3..].map(line => "{line}"))
 }
 
-fn Order.refusal(self, richest: [Metal]) -> Text {
+fn Order.refusal(self, asked: Int, richest: [Metal]) -> Text {
   expect @fine_gold < @karat
-  "melt: can't make {@on_scale(@weight)} of {karats(@karat)}: "
-    + "the fine gold is only {karats(@fine_gold)}, and {@scrap_reason()}. "
-    + "The richest weighable mix of {@on_scale(@weight)} or more is {@purity(richest)}.\n"
+  "melt: can't make {@on_scale(asked)} of {karats(@karat)}: "
+    + "the fine gold is only {karats(@fine_gold)}, and {@scrap_reason(asked)}. "
+    + "The richest weighable mix of {@on_scale(asked)} or more is {@purity(richest)}.\n"
 }
 
-fn Order.scrap_reason(self) -> Text {
+fn Order.scrap_reason(self, asked: Int) -> Text {
   var on_hand: i128 = 0, weighable: i128 = 0
   for lot in @scrap {
     if lot.fineness < @karat { continue }
@@ -256,9 +258,9 @@ fn Order.scrap_reason(self) -> Text {
     weighable += @weighable(lot)
   }
 
-  expect weighable < @weight
+  expect weighable < asked
   if weighable == 0 { return "no weighable scrap is pure enough" }
-  if on_hand < @weight { return "too little of the scrap is pure enough" }
+  if on_hand < asked { return "too little of the scrap is pure enough" }
   "the scrap that's pure enough falls short when it's weighed in whole scale steps"
 }
 
@@ -325,8 +327,8 @@ fn Order.read_row(self, line: Str, name: Str, fineness: Int, on_hand: Str = "") 
 }
 
 fn Order.weight_line(self, mix: [Metal]) -> Text {
-  if @weight == 0 { return "Weight: {@on_scale(weight_of(mix))}" }
-  excess = weight_of(mix) - @weight
+  asked = @weight else return "Weight: {@on_scale(weight_of(mix))}"
+  excess = weight_of(mix) - asked
   comparison = if excess == 0 { "exactly" } else { "which is {@on_scale(excess)} over" }
   "Weight: {@on_scale(weight_of(mix))}, {comparison} the target"
 }

@@ -676,8 +676,8 @@ fn check_answer(order: Order, spelling: Spelling) {
   })
 
   // That was only a wrong option, so try the job that was meant too.
-  if 0 < order.weight < order.step {
-    check_answer(Order { ..order, weight: order.step, step: order.weight }, spelling)
+  if order.weight is some(asked) and asked < order.step {
+    check_answer(Order { ..order, weight: order.step, step: asked }, spelling)
   }
 }
 
@@ -775,7 +775,7 @@ test "the printed answer keeps the rules, for pieces of whole karats" (
   other_pieces: FewMetals,
 ) with scenarios {
   order = Order {
-    weight: if weight == 0 { 0 } else { (weight + 1) * 50_000 },
+    weight: if weight == 0 { none } else { (weight + 1) * 50_000 },
     karat: karat * 1_000_000,
     step: 100_000,
     fine_gold: fine_gold * 1_000_000,
@@ -797,7 +797,7 @@ test "the printed answer keeps the rules, for pieces to any decimal place" (
   heaviest = 10.pow(if rng.chance(0.3) { 18 } else { rng.between(2, 18) })
   step = draw(edit rng, 1, max(heaviest / 10.pow(rng.between(1, 8)), 1))
   var order = Order {
-    weight: if rng.chance(0.3) { 0 } else { draw(edit rng, step, heaviest) },
+    weight: if rng.chance(0.3) { none } else { draw(edit rng, step, heaviest) },
     karat: draw_fineness(edit rng, 1),
     step,
     fine_gold: draw_fineness(edit rng, if rng.chance(0.5) { 23_000_000 } else { 0 }),
