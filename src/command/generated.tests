@@ -5,7 +5,7 @@ import ../goldsmith { Metal, Order, Spelling }
 import ../main { with_tool }
 import ../measures { Fineness, PositiveWeight }
 import ../recipes { Lot, Target }
-import ./draws { draw, draw_fineness }
+import ./draws { draw, draw_fineness, draw_order, draw_piece }
 
 fn check_answer(order: Order, spelling: Spelling) {
   with_tool(() => {
@@ -79,19 +79,7 @@ test "the printed answer keeps the rules, for blends to any decimal place" (
 ) with scenarios {
   var rng = random.new(seed)
   heaviest = 10.pow(rng.between(2, 18))
-  var order = Order {
-    weight: draw(edit rng, 1, heaviest),
-    karat: draw_fineness(edit rng, 1),
-    step: draw(edit rng, 1, max(heaviest / 10.pow(rng.between(1, 8)), 1)),
-    fine_gold: draw_fineness(edit rng, if rng.chance(0.5) { 23_000_000 } else { 0 }),
-    scrap: [],
-  }
-
-  for _ in 0..rng.below(7) {
-    weight = draw(edit rng, 0, heaviest / 3)
-    order.scrap.push(Metal { weight, fineness: draw_fineness(edit rng, 0) })
-  }
-
+  order = Order { ..draw_order(edit rng, heaviest), weight: draw(edit rng, 1, heaviest) }
   check_answer(order, spelling)
 }
 
@@ -129,23 +117,10 @@ test "the printed answer keeps the rules, for pieces to any decimal place" (
 ) with scenarios {
   var rng = random.new(seed)
   heaviest = 10.pow(if rng.chance(0.3) { 18 } else { rng.between(2, 18) })
-  step = draw(edit rng, 1, max(heaviest / 10.pow(rng.between(1, 8)), 1))
-  var order = Order {
-    weight: if rng.chance(0.3) { none } else { draw(edit rng, step, heaviest) },
-    karat: draw_fineness(edit rng, 1),
-    step,
-    fine_gold: draw_fineness(edit rng, if rng.chance(0.5) { 23_000_000 } else { 0 }),
-    scrap: [],
-  }
-
-  for _ in 0..rng.below(7) {
-    weight = draw(edit rng, 0, heaviest / 3)
-    order.scrap.push(Metal { weight, fineness: draw_fineness(edit rng, 0) })
-  }
-
+  var order = draw_order(edit rng, heaviest)
+  if rng.chance(0.7) { order.weight = draw(edit rng, order.step, heaviest) }
   for _ in 0..rng.between(1, 4) {
-    weight = draw(edit rng, 1, heaviest / 3).round_up(step)
-    order.pieces.push(Metal { weight, fineness: draw_fineness(edit rng, 0) })
+    order.pieces.push(draw_piece(edit rng, heaviest / 3, order.step))
   }
 
   check_answer(order, spelling)
@@ -167,10 +142,7 @@ test "the printed answer keeps the rules, for targets near a mark" (seed: u64, s
     scrap: [Metal { weight: draw(edit rng, 0, 20_000_000), fineness: mark * 24_000 }],
   }
 
-  if rng.chance(0.5) {
-    weight = draw(edit rng, 1, 20_000_000).round_up(step)
-    order.pieces.push(Metal { weight, fineness: draw_fineness(edit rng, 0) })
-  }
+  if rng.chance(0.5) { order.pieces.push(draw_piece(edit rng, 20_000_000, step)) }
 
   check_answer(order, spelling)
 }
