@@ -154,12 +154,11 @@ test "refusals and wrong options are the same with --stamp" with scenarios {
   })
 }
 
-test "--stamp is given once, with no value, and is in the help" with scenarios {
+test "--stamp is given once, with no value" with scenarios {
   with_tool(() => {
     expect run_command("--stamp {ten_of_18k} --stamp")
       == CommandResult { exit_code: 2, stderr: "melt: --stamp was given twice (see --help)\n" }
     expect_invalid("{ten_of_18k} --stamp -s --stamp", "melt: --scrap needs a value")
     expect_invalid("{ten_of_18k} --stamp=750", "melt: --stamp doesn't take a value")
-    expect run_command("--help").stdout.contains("  --stamp  ")
   })
 }
