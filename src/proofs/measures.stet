@@ -4,12 +4,9 @@ proof fn digits_read_back(digits: Int, places: Places) {
   require 0 <= digits <= Int.max_value()
   claim millionths_in(fixed_point_text(digits, places)) == digits * pow10(6 - places)
 
-  whole = digits / pow10(places)
   fraction = digits % pow10(places)
   number_reads_back(fraction, places)
   if places == 0 { return }
-  prove fixed_point_text(digits, places).cut('.')
-    == (signed_decimal(whole), some(zero_padded(fraction, places)))
   prove zero_padded(fraction, places).size == places by { cases places }
 }
 

@@ -135,8 +135,5 @@ proof fn richest_first_is_fewest(job: Job, lots: [Lot], at: Int, fineness: Int, 
     makes_up_the_shortfall(job, lots, at, fineness, other)
   }
 
-  if job.fine_gold <= job.target {
-    all_above(job, lots[at..], fineness)
-    prove pure_steps(job, lots) == pure_steps(job, lots[..at]) + pure_steps(job, lots[at..])
-  }
+  if job.fine_gold <= job.target { all_above(job, lots[at..], fineness) }
 }

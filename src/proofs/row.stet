@@ -282,6 +282,8 @@ proof fn nothing_beats_the_richest(job: Job, lots: [Lot], size: Steps, end: Int)
 
   level = richest_level(job, lots, size)
   richest_meets_the_bound(job, lots, size, end)
+
+  // The richest mix meets the bound at its own level and still falls short.
   prove not covers_at(job, lots, size, level)
 
   // So the richest mix already has metal that's below the target, and more of it can't help.
