@@ -154,7 +154,7 @@ These go by the karat and the amount in each row of the table.
 - Each line says "exactly the target" only when that's so.
 - You're told why the melt is heavier just when it's a step or more over your weight, and the reason
   is the right one.
-- With `--stamp`, you get the ending that [the table above](#the-mark-to-stamp) gives, however you
+- With `--stamp`, you get [the mark and the ending described above](#the-mark-to-stamp), however you
   wrote the target. The rest of the recipe is the same, and so is whether your numbers are accepted.
 
 ### A refusal
@@ -200,5 +200,5 @@ that must always hold.
 | src/report.stet, src/report/ | They word a recipe or a refusal. |
 | src/proofs/ | These are the lemmas that the claims need. |
 | src/command/ | These test the whole command, with a file for each subject. |
-| src/goldsmith.tests | It checks a printed answer against each rule, with none of the program's code. |
+| src/goldsmith.tests | It checks a printed answer by each rule, with no code of the program's. |
 | test/run.sh | It tries the built program, on the largest jobs too. |
